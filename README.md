@@ -1,0 +1,2 @@
+# standings
+A Stet package that keeps members in order of score, with tie-aware ranks.

@@ -1,0 +1,3 @@
+// A collection that's looked up by member and ordered by score.
+
+pub module
