@@ -1,0 +1,20 @@
+// This file is only here for the proofs, and the package's users can't import it. A generic
+// function is proved for the types that it's called with, so this calls each one with several.
+import ./standings { Standings }
+
+fn call_everything<Member: Key + Copy + Owned, Score: Ordered + Copy + Owned>(
+  member: Member,
+  score: Score,
+) {
+  var board = Standings<Member, Score>.new(:latest)
+  board.submit(member, score)
+  board.remove(member)
+}
+
+pub fn with_whole_numbers(member: Text, score: Int) { call_everything(member, score) }
+
+pub fn with_floats(member: Text, score: F64) { call_everything(member, score) }
+
+pub fn with_pairs(member: Int, score: (Int, Int)) { call_everything(member, score) }
+
+pub fn with_texts(member: Int, score: Text) { call_everything(member, score) }

@@ -1,0 +1,58 @@
+// Compares the package with a slow model that's written from SPEC.md, and shares no code with it.
+import standings { Better, Keep, Standings }
+
+// There are few members and scores, so that updates and ties are common.
+type Member = Int where 0 <= it < 8
+type Score = Int where 0 <= it < 5
+type Step = submit(Member, Score) | remove(Member)
+
+// The scores are in the order that they were reached.
+type Model { keep: Keep, better: Better, scores: List<(Int, Int)> = [] }
+
+// A score as a number for which more is always better.
+fn Model.merit(self, score: Int) -> Int {
+  if @better == :higher { score } else { -score }
+}
+
+fn Model.score(self, member: Int) -> Int? { @scores.first_where(((who, _)) => who == member)?.1 }
+
+fn Model.remove(edit self, member: Int) -> Int? {
+  score = @score(member)
+  @scores.retain(((who, _)) => who != member)
+  score
+}
+
+fn Model.submit(edit self, member: Int, score: Int) -> Bool {
+  if @score(member) is some(held) {
+    if held == score or (@keep == :best and @merit(held) > @merit(score)) { return false }
+  }
+
+  _ = @remove(member)
+  @scores.push((member, score))
+  true
+}
+
+fn take_step(edit board: Standings<Int, Int>, edit model: Model, step: Step) {
+  match step {
+    :submit(member, score) => expect board.submit(member, score) == model.submit(member, score)
+    :remove(member) => expect board.remove(member) == model.remove(member)
+  }
+}
+
+fn expect_same_member(board: Standings<Int, Int>, model: Model, member: Int) {
+  expect board.score(member) == model.score(member)
+  expect board.has(member) == (model.score(member) is not none)
+}
+
+test "every query agrees with the model after every step" (
+  keep: Keep,
+  better: Better,
+  steps: List<Step>,
+) {
+  var board = Standings<Int, Int>.new(keep, better), model = Model { keep, better }
+  for step in steps {
+    take_step(edit board, edit model, step)
+    expect board.size() == model.scores.size
+    for member in 0..8 { expect_same_member(board, model, member) }
+  }
+}
