@@ -8,6 +8,7 @@ fn call_everything<Member: Key + Copy + Owned, Score: Ordered + Copy + Owned>(
 ) {
   var board = Standings<Member, Score>.new(:latest)
   board.submit(member, score)
+  _ = board.rank(member)
   board.remove(member)
 }
 

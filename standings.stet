@@ -8,6 +8,10 @@ import ./sequence { Sequence }
 // Which of a member's scores counts.
 pub type Keep = latest | best
 
+// How members with equal scores are ranked. Scores of 9, 7, 7 and 5 rank as 1, 2, 2, 4 with gaps,
+// as 1, 2, 2, 3 without, and as 1, 2, 3, 4 when whoever got there first is ahead.
+pub type Ties = shared_with_gaps | shared_without_gaps | first_come
+
 // Which way scores improve. Points are better when they're higher, and lap times when lower.
 pub type Better = higher | lower
 
@@ -27,21 +31,40 @@ type Entry<Member, Score> { member: Member, mark: Mark<Score> }
 
 pub type Standings<Member: Key + Copy + Owned, Score: Ordered + Copy + Owned> {
   pub readonly keep: Keep,
+  pub readonly ties: Ties,
   pub readonly better: Better,
   marks: Map<Member, Mark<Score>>,
   order: Sequence<Entry<Member, Score>>,
+  // The different scores that are held, best first. Only ranking without gaps fills it.
+  levels: Sequence<Score>,
   next_arrival: Int,
 }
   claim is_best_first(@better, @order.items())
   claim lists_exactly(@order.items(), @marks)
+  claim if @ties == :shared_without_gaps { are_levels_of(@better, @levels.items(), @order.items()) }
   claim every entry in @order.items() {
     entry.mark.score == entry.mark.score and entry.mark.arrival < @next_arrival
   }
 
-pub fn Standings.new(keep: Keep, better: Better = :higher) -> Standings<Member, Score> {
-  claim result.size() == 0 and result.keep == keep and result.better == better
+pub fn Standings.new(
+  keep: Keep,
+  ties: Ties = :shared_with_gaps,
+  better: Better = :higher,
+) -> Standings<Member, Score> {
+  claim result.size() == 0
+    and result.keep == keep
+    and result.ties == ties
+    and result.better == better
 
-  Standings { keep, better, marks: Map(), order: Sequence.new(), next_arrival: 0 }
+  Standings {
+    keep,
+    ties,
+    better,
+    marks: Map(),
+    order: Sequence.new(),
+    levels: Sequence.new(),
+    next_arrival: 0,
+  }
 }
 
 // The number of members.
@@ -54,6 +77,16 @@ pub fn Standings.score(self, member: Member) -> read Score? {
   from self
 
   @marks.get(member)?.score
+}
+
+// A member's rank, where the best is 1.
+pub fn Standings.rank(self, member: Member) -> Int? {
+  claim (result is not none) == @has(member)
+  claim if result is some(rank) {
+    @marks.get(member) is some(mark) and rank == @true_rank(mark)
+  }
+
+  @rank_of(try @marks.get(member))
 }
 
 // Submits a score, and adds the member if it's new. Returns whether anything changed, which it
@@ -96,6 +129,11 @@ pub fn Standings.remove(edit self, member: Member) -> ignorable Score? {
   mark = try @marks.swap_remove(member)
   position = @better.position_for(mark, @order)
   _ = @order.remove(position)
+  if @ties == :shared_without_gaps and not is_held_beside(@order, position, mark.score) {
+    proof held_beside_or_nowhere(@better, @order.items(), position, mark)
+    _ = @levels.remove(@better.level_for(mark.score, @levels))
+  }
+
   mark.score
 }
 
@@ -106,9 +144,42 @@ fn Standings.add(edit self, member: Member, score: Score) {
 
   mark = Mark { score, arrival: @next_arrival }
   position = @better.position_for(mark, @order)
+  if @ties == :shared_without_gaps and not is_held_beside(@order, position, score) {
+    proof held_beside_or_nowhere(@better, @order.items(), position, mark)
+    @levels.insert(@better.level_for(score, @levels), score)
+  }
+
   @order.insert(position, Entry { member, mark })
   @marks[member] = mark
   @next_arrival += 1
+}
+
+fn Standings.rank_of(self, mark: Mark<Score>) -> Int {
+  proved require mark.score == mark.score
+  claim result == @true_rank(mark)
+
+  1 + match @ties {
+    :shared_with_gaps => @count_better(mark.score)
+    :shared_without_gaps => @better.level_for(mark.score, @levels)
+    :first_come => @better.position_for(mark, @order)
+  }
+}
+
+fn Standings.count_better(self, score: Score) -> Size {
+  proved require score == score
+  claim splits_at(@entries(), result, entry => beats(@better, entry.mark.score, score))
+
+  @order.partition_point(entry => @better.prefers(entry.mark.score, score))
+}
+
+// Whether an entry on either side of the gap before `position` has this score.
+fn is_held_beside<Member: Owned, Score: Ordered + Owned>(
+  order: Sequence<Entry<Member, Score>>,
+  position: Size,
+  score: Score,
+) -> Bool {
+  (position > 0 and order.at(position - 1).mark.score == score)
+    or (position < order.size and order.at(position).mark.score == score)
 }
 
 fn Better.prefers<Score: Ordered>(self, score: Score, other: Score) -> Bool {
@@ -124,6 +195,9 @@ fn Better.position_for<Member: Owned, Score: Ordered + Owned>(
   mark: Mark<Score>,
   order: Sequence<Entry<Member, Score>>,
 ) -> Size {
+  proved require mark.score == mark.score and is_best_first(self, order.items())
+  claim splits_at(order.items(), result, entry => is_listed_above(self, entry.mark, mark))
+
   order.partition_point(entry => {
     other = entry.mark
     if other.score == mark.score {
@@ -132,6 +206,14 @@ fn Better.position_for<Member: Owned, Score: Ordered + Owned>(
       @prefers(other.score, mark.score)
     }
   })
+}
+
+// Returns where a score is among the levels, or would be.
+fn Better.level_for<Score: Ordered + Owned>(self, score: Score, levels: Sequence<Score>) -> Size {
+  proved require score == score and is_falling(self, levels.items())
+  claim splits_at(levels.items(), result, level => beats(self, level, score))
+
+  levels.partition_point(level => @prefers(level, score))
 }
 
 // The claims above are written in these terms, which are never compiled.
@@ -174,13 +256,65 @@ spec fn lists_exactly<Member: Key, Score>(
     }
 }
 
+// The items before `position` pass the test, and the rest don't.
+spec fn splits_at<T: Exact>(items: [T], position: Int, passes: fn(T) -> Bool) -> Bool {
+  claim if result { items.count(passes) == position }
+
+  0 <= position <= items.size and every i, item in items { passes(item) == (i < position) }
+}
+
+spec fn is_falling<Score: Ordered>(better: Better, levels: [Score]) -> Bool {
+  every j in 0..levels.size {
+    every i in 0..j { beats(better, levels[i], levels[j]) }
+  }
+}
+
+proof fn held_beside_or_nowhere<Member, Score: Ordered>(
+  better: Better,
+  entries: [Entry<Member, Score>],
+  position: Int,
+  mark: Mark<Score>,
+) {
+  require is_best_first(better, entries)
+  require splits_at(entries, position, entry => is_listed_above(better, entry.mark, mark))
+  require position == 0 or entries[position - 1].mark.score != mark.score
+  require position == entries.size or entries[position].mark.score != mark.score
+  claim every entry in entries { entry.mark.score != mark.score }
+}
+
+// The levels are the scores that someone holds, best first and each just once.
+spec fn are_levels_of<Member, Score: Ordered>(
+  better: Better,
+  levels: [Score],
+  entries: [Entry<Member, Score>],
+) -> Bool {
+  is_falling(better, levels)
+    and (every level in levels {
+      any entry in entries { entry.mark.score == level }
+    })
+    and every entry in entries {
+      any level in levels { entry.mark.score == level }
+    }
+}
+
+spec fn Standings.true_rank(self, mark: Mark<Score>) -> Int {
+  1 + match @ties {
+    :shared_with_gaps => @entries().count(other => beats(@better, other.mark.score, mark.score))
+    :shared_without_gaps => @levels.items().count(level => beats(@better, level, mark.score))
+    :first_come => @entries().count(other => is_listed_above(@better, other.mark, mark))
+  }
+}
+
 spec fn Standings.would_count(self, member: Member, score: Score) -> Bool {
   held = @score(member) else return true
   beats(@better, score, held) or (@keep == :latest and beats(@better, held, score))
 }
 
 spec fn Standings.differs_only_in(self, member: Member, before: Standings<Member, Score>) -> Bool {
-  @keep == before.keep and @better == before.better and every other: Member {
-    other == member or identical(@marks.get(other), before.marks.get(other))
-  }
+  @keep == before.keep
+    and @ties == before.ties
+    and @better == before.better
+    and every other: Member {
+      other == member or identical(@marks.get(other), before.marks.get(other))
+    }
 }

@@ -1,5 +1,16 @@
 const nan = 0.0 / 0.0
 
+// Bo got to 7 before Cy did.
+fn contest(ties: Ties = :shared_with_gaps) -> Standings<Text, Int> {
+  var board = Standings<Text, Int>.new(:latest, ties)
+  for (name, score) in [("di", 5), ("bo", 7), ("ann", 9), ("cy", 7)] { board.submit(name, score) }
+  board
+}
+
+fn ranks(board: Standings<Text, Int>) -> List<Int> {
+  ["ann", "bo", "cy", "di"].filter_map(name => board.rank(name))
+}
+
 test "the latest score counts, even if it's worse" {
   var board = Standings<Text, Int>.new(:latest)
   expect board.submit("ann", 50) and board.submit("ann", 30)
@@ -33,4 +44,35 @@ test "NaN is refused, and changes nothing" {
 test "NaN is refused inside a larger score too" {
   var board = Standings<Text, (Int, F64)>.new(:latest)
   expect board.submit("ann", (1, nan)) fails Incomparable {}
+}
+
+expect ranks(contest(:shared_with_gaps)) == [1, 2, 2, 4]
+expect ranks(contest(:shared_without_gaps)) == [1, 2, 2, 3]
+expect ranks(contest(:first_come)) == [1, 2, 3, 4]
+expect contest().rank("nobody") is none
+
+test "repeating a score keeps a member's place, and coming back to it doesn't" {
+  var board = contest(:first_come)
+  board.submit("bo", 7)
+  expect ranks(board) == [1, 2, 3, 4]
+  board.submit("bo", 8)
+  board.submit("bo", 7)
+  expect ranks(board) == [1, 3, 2, 4]
+}
+
+test "without gaps, a score takes up a rank until its last holder leaves" {
+  var board = contest(:shared_without_gaps)
+  board.remove("bo")
+  expect board.rank("di") == 3
+  board.submit("cy", 9)
+  expect board.rank("di") == 2
+}
+
+test "the two zeros tie, and the infinities are at the ends" {
+  var board = Standings<Int, F64>.new(:latest, :shared_without_gaps)
+  for member, score in [-F64.infinity(), -0.0, 0.0, F64.infinity()] { board.submit(member, score) }
+  expect [0, 1, 2, 3].filter_map(member => board.rank(member)) == [3, 2, 2, 1]
+  board.remove(1)
+  board.remove(2)
+  expect board.rank(0) == 2
 }

@@ -1,5 +1,5 @@
 // Compares the package with a slow model that's written from SPEC.md, and shares no code with it.
-import standings { Better, Keep, Standings }
+import standings { Better, Keep, Standings, Ties }
 
 // There are few members and scores, so that updates and ties are common.
 type Member = Int where 0 <= it < 8
@@ -7,7 +7,7 @@ type Score = Int where 0 <= it < 5
 type Step = submit(Member, Score) | remove(Member)
 
 // The scores are in the order that they were reached.
-type Model { keep: Keep, better: Better, scores: List<(Int, Int)> = [] }
+type Model { keep: Keep, ties: Ties, better: Better, scores: List<(Int, Int)> = [] }
 
 // A score as a number for which more is always better.
 fn Model.merit(self, score: Int) -> Int {
@@ -15,6 +15,19 @@ fn Model.merit(self, score: Int) -> Int {
 }
 
 fn Model.score(self, member: Int) -> Int? { @scores.first_where(((who, _)) => who == member)?.1 }
+
+// A stable sort leaves equal scores in the order that they were reached.
+fn Model.best_first(self) -> List<(Int, Int)> { @scores.sorted_by(((_, score)) => -@merit(score)) }
+
+fn Model.rank(self, member: Int) -> Int? {
+  own = try @score(member)
+  better_scores = @scores.map(((_, score)) => score).filter(score => @merit(score) > @merit(own))
+  1 + match @ties {
+    :shared_with_gaps => better_scores.size
+    :shared_without_gaps => Set.of(better_scores).size
+    :first_come => try @best_first().find((member, own))
+  }
+}
 
 fn Model.remove(edit self, member: Int) -> Int? {
   score = @score(member)
@@ -41,15 +54,17 @@ fn take_step(edit board: Standings<Int, Int>, edit model: Model, step: Step) {
 
 fn expect_same_member(board: Standings<Int, Int>, model: Model, member: Int) {
   expect board.score(member) == model.score(member)
+  expect board.rank(member) == model.rank(member)
   expect board.has(member) == (model.score(member) is not none)
 }
 
 test "every query agrees with the model after every step" (
   keep: Keep,
+  ties: Ties,
   better: Better,
   steps: List<Step>,
 ) {
-  var board = Standings<Int, Int>.new(keep, better), model = Model { keep, better }
+  var board = Standings<Int, Int>.new(keep, ties, better), model = Model { keep, ties, better }
   for step in steps {
     take_step(edit board, edit model, step)
     expect board.size() == model.scores.size
