@@ -9,6 +9,7 @@ fn call_everything<Member: Key + Copy + Owned, Score: Ordered + Copy + Owned>(
   var board = Standings<Member, Score>.new(:latest)
   board.submit(member, score)
   _ = board.rank(member)
+  _ = (board.all(), board.top(3), board.top_with_ties(3), board.page(3, 3))
   board.remove(member)
 }
 

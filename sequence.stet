@@ -38,6 +38,30 @@ pub fn Sequence.at(self, position: Int) -> read T {
   node.right.at(position - node.left.size - 1)
 }
 
+// Copies the items from `start` up to but not including `end`.
+pub fn Sequence.slice<T: Owned + Copy>(self, start: Int, end: Int) -> List<T> {
+  require 0 <= start <= end <= @size
+  claim identical(result, @items()[start..end])
+
+  var items = List<T>()
+  @append_slice(start, end, edit items)
+  items
+}
+
+fn Sequence.append_slice<T: Owned + Copy>(self, start: Int, end: Int, edit out: List<T>) {
+  require 0 <= start <= end <= @size
+  claim identical(out, old out + @items()[start..end])
+
+  if start == end { return }
+  node = @root else never
+  middle = node.left.size
+  if start < middle { node.left.append_slice(start, min(end, middle), edit out) }
+  if start <= middle < end { out.push(node.item) }
+  if end > middle + 1 {
+    node.right.append_slice(max(start - middle - 1, 0), end - middle - 1, edit out)
+  }
+}
+
 // Returns how many items pass a test, given that those all come before the ones that don't.
 pub fn Sequence.partition_point(self, passes: fn(T) -> Bool) -> Size {
   claim result <= @size

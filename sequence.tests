@@ -49,3 +49,13 @@ test "a search finds where the items stop passing" {
     expect sequence.partition_point(item => item < limit) == limit
   }
 }
+
+test "every slice has the items between its ends" {
+  var sequence = Sequence<Int>.new()
+  for item in 0..20 { sequence.insert(item, item) }
+  for end in 0..=20 {
+    for start in 0..=end {
+      expect sequence.slice(start, end) == List.filled_by(end - start, i => start + i)
+    }
+  }
+}

@@ -24,6 +24,9 @@ Incomparable is Shown {
   }
 }
 
+// One row of a listing.
+pub data Standing<Member, Score> { rank: Int, member: Member, score: Score }
+
 // A member's score, and when it got there. Arrivals are numbered in order, so no two marks tie.
 type Mark<Score> { score: Score, arrival: Int }
 
@@ -87,6 +90,43 @@ pub fn Standings.rank(self, member: Member) -> Int? {
   }
 
   @rank_of(try @marks.get(member))
+}
+
+// Everyone, best first. In every listing, equal scores are in the order that they were reached.
+pub fn Standings.all(self) -> List<Standing<Member, Score>> {
+  claim @are_rows(result, 0, @size())
+
+  @rows(0, @size())
+}
+
+// Up to `count` members, after skipping the first `offset`.
+pub fn Standings.page(self, offset: Size, count: Size) -> List<Standing<Member, Score>> {
+  claim @are_rows(result, min(offset, @size()), min(offset + count, @size()))
+
+  @rows(min(offset, @size()), min(offset + count, @size()))
+}
+
+// The first `count` members, or everyone if there are fewer. This may cut a tied group apart.
+pub fn Standings.top(self, count: Size) -> List<Standing<Member, Score>> {
+  claim @are_rows(result, 0, min(count, @size()))
+
+  @page(0, count)
+}
+
+// The first `count` members, and everyone else who has the same score as the last of them.
+pub fn Standings.top_with_ties(self, count: Size) -> List<Standing<Member, Score>> {
+  claim @are_rows(result, 0, result.size) and result.size >= min(count, @size())
+
+  // Nobody who's left out has the score of someone who's in.
+  claim every left_out in @entries()[result.size..] {
+    every row in result { beats(@better, row.score, left_out.mark.score) }
+  }
+
+  // Only a tie makes the list longer.
+  claim every i in count..result.size { count > 0 and result[i].score == result[count - 1].score }
+
+  if count == 0 or count >= @size() { return @top(count) }
+  @rows(0, @count_as_good(@order.at(count - 1).mark.score))
 }
 
 // Submits a score, and adds the member if it's new. Returns whether anything changed, which it
@@ -154,6 +194,34 @@ fn Standings.add(edit self, member: Member, score: Score) {
   @next_arrival += 1
 }
 
+// Only the first row's rank takes a search. Each of the others follows from the row above it.
+fn Standings.rows(self, start: Int, end: Int) -> List<Standing<Member, Score>> {
+  require 0 <= start <= end <= @size()
+  claim @are_rows(result, start, end)
+
+  var rows = List<Standing<Member, Score>>()
+  for done, entry in take @order.slice(start, end) {
+    invariant @are_rows(rows, start, start + done)
+
+    position = start + done
+    rank = if rows.last() is some(above) {
+      proof rank_follows_from_above(self, position, @entries()[position - 1].mark, entry.mark)
+      is_tied = above.score == entry.mark.score
+      match @ties {
+        :shared_with_gaps => if is_tied { above.rank } else { position + 1 }
+        :shared_without_gaps => if is_tied { above.rank } else { above.rank + 1 }
+        :first_come => position + 1
+      }
+    } else {
+      @rank_of(entry.mark)
+    }
+
+    rows.push(Standing { rank, member: entry.member, score: entry.mark.score })
+  }
+
+  rows
+}
+
 fn Standings.rank_of(self, mark: Mark<Score>) -> Int {
   proved require mark.score == mark.score
   claim result == @true_rank(mark)
@@ -170,6 +238,13 @@ fn Standings.count_better(self, score: Score) -> Size {
   claim splits_at(@entries(), result, entry => beats(@better, entry.mark.score, score))
 
   @order.partition_point(entry => @better.prefers(entry.mark.score, score))
+}
+
+fn Standings.count_as_good(self, score: Score) -> Size {
+  proved require score == score
+  claim splits_at(@entries(), result, entry => not beats(@better, score, entry.mark.score))
+
+  @order.partition_point(entry => not @better.prefers(score, entry.mark.score))
 }
 
 // Whether an entry on either side of the gap before `position` has this score.
@@ -302,6 +377,58 @@ spec fn Standings.true_rank(self, mark: Mark<Score>) -> Int {
     :shared_with_gaps => @entries().count(other => beats(@better, other.mark.score, mark.score))
     :shared_without_gaps => @levels.items().count(level => beats(@better, level, mark.score))
     :first_come => @entries().count(other => is_listed_above(@better, other.mark, mark))
+  }
+}
+
+// The rows show the entries from `start` up to `end`, each with its true rank.
+spec fn Standings.are_rows(self, rows: [Standing<Member, Score>], start: Int, end: Int) -> Bool {
+  0 <= start <= end <= @size() and rows.size == end - start and every i, row in rows {
+    entry = @entries()[start + i]
+    row.member == entry.member
+      and identical(row.score, entry.mark.score)
+      and row.rank == @true_rank(entry.mark)
+  }
+}
+
+proof fn rank_follows_from_above<Member: Key + Copy + Owned, Score: Ordered + Copy + Owned>(
+  board: Standings<Member, Score>,
+  position: Int,
+  above: Mark<Score>,
+  mark: Mark<Score>,
+) {
+  require 0 < position < board.size()
+
+  require identical(above, board.entries()[position - 1].mark)
+  require identical(mark, board.entries()[position].mark)
+  claim board.true_rank(mark)
+    == if board.ties != :first_come and above.score == mark.score {
+      board.true_rank(above)
+    } else if board.ties == :shared_without_gaps {
+      board.true_rank(above) + 1
+    } else {
+      position + 1
+    }
+
+  if board.ties == :first_come {
+    prove splits_at(
+      board.entries(),
+      position,
+      other => is_listed_above(board.better, other.mark, mark),
+    )
+  } else if above.score != mark.score {
+    if board.ties == :shared_with_gaps {
+      prove splits_at(
+        board.entries(),
+        position,
+        other => beats(board.better, other.mark.score, mark.score),
+      )
+    } else {
+      levels = board.levels.items()
+      if levels.find_where(level => level == above.score) is some(at) {
+        prove splits_at(levels, at, level => beats(board.better, level, above.score))
+        prove splits_at(levels, at + 1, level => beats(board.better, level, mark.score))
+      }
+    }
   }
 }
 

@@ -7,6 +7,10 @@ fn contest(ties: Ties = :shared_with_gaps) -> Standings<Text, Int> {
   board
 }
 
+fn listed(rows: [Standing<Text, Int>]) -> Text {
+  rows.map(row => "{row.rank} {row.member}").join(", ")
+}
+
 fn ranks(board: Standings<Text, Int>) -> List<Int> {
   ["ann", "bo", "cy", "di"].filter_map(name => board.rank(name))
 }
@@ -75,4 +79,22 @@ test "the two zeros tie, and the infinities are at the ends" {
   board.remove(1)
   board.remove(2)
   expect board.rank(0) == 2
+}
+
+expect listed(contest().all()) == "1 ann, 2 bo, 2 cy, 4 di"
+expect listed(contest().top(2)) == "1 ann, 2 bo"
+expect listed(contest().top_with_ties(2)) == "1 ann, 2 bo, 2 cy"
+expect listed(contest(:first_come).top_with_ties(2)) == "1 ann, 2 bo, 3 cy"
+expect contest().top_with_ties(0).is_empty()
+
+test "a page that starts inside a tied group has that group's rank" {
+  expect listed(contest(:shared_with_gaps).page(2, 5)) == "2 cy, 4 di"
+  expect listed(contest(:shared_without_gaps).page(2, 5)) == "2 cy, 3 di"
+}
+
+test "submitting a listing in order rebuilds the standings, with ties in the same order" {
+  board = contest(each(Ties.all))
+  var rebuilt = Standings<Text, Int>.new(board.keep, board.ties, board.better)
+  for row in board.all() { rebuilt.submit(row.member, row.score) }
+  expect rebuilt.all() == board.all()
 }

@@ -1,5 +1,5 @@
 // Compares the package with a slow model that's written from SPEC.md, and shares no code with it.
-import standings { Better, Keep, Standings, Ties }
+import standings { Better, Keep, Standing, Standings, Ties }
 
 // There are few members and scores, so that updates and ties are common.
 type Member = Int where 0 <= it < 8
@@ -27,6 +27,10 @@ fn Model.rank(self, member: Int) -> Int? {
     :shared_without_gaps => Set.of(better_scores).size
     :first_come => try @best_first().find((member, own))
   }
+}
+
+fn Model.rows(self) -> List<Standing<Int, Int>> {
+  @best_first().map(((member, score)) => Standing { rank: @rank(member) else never, member, score })
 }
 
 fn Model.remove(edit self, member: Int) -> Int? {
@@ -58,6 +62,17 @@ fn expect_same_member(board: Standings<Int, Int>, model: Model, member: Int) {
   expect board.has(member) == (model.score(member) is not none)
 }
 
+fn expect_same_listings(board: Standings<Int, Int>, rows: [Standing<Int, Int>]) {
+  expect board.all() == rows
+  for count in 0..=rows.size + 1 {
+    top = rows.first_items(count)
+    expect board.top(count) == top
+    expect board.top_with_ties(count)
+      == rows.filter(row => top.any(kept => kept.score == row.score))
+    expect board.page(count, 3) == rows[top.size..].first_items(3)
+  }
+}
+
 test "every query agrees with the model after every step" (
   keep: Keep,
   ties: Ties,
@@ -68,6 +83,7 @@ test "every query agrees with the model after every step" (
   for step in steps {
     take_step(edit board, edit model, step)
     expect board.size() == model.scores.size
+    expect_same_listings(board, model.rows())
     for member in 0..8 { expect_same_member(board, model, member) }
   }
 }
