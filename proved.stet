@@ -10,6 +10,7 @@ fn call_everything<Member: Key + Copy + Owned, Score: Ordered + Copy + Owned>(
   board.submit(member, score)
   _ = board.rank(member)
   _ = (board.all(), board.top(3), board.top_with_ties(3), board.page(3, 3))
+  _ = (board.around(member, 3, 3), board.between(score, score))
   board.remove(member)
 }
 

@@ -129,6 +129,49 @@ pub fn Standings.top_with_ties(self, count: Size) -> List<Standing<Member, Score
   @rows(0, @count_as_good(@order.at(count - 1).mark.score))
 }
 
+// A member, with up to `above` rows before it and `below` rows after it. Near either end of the
+// standings there are fewer.
+pub fn Standings.around(
+  self,
+  member: Member,
+  above: Size,
+  below: Size,
+) -> List<Standing<Member, Score>>? {
+  claim (result is not none) == @has(member)
+  claim if result is some(rows) {
+    every position, entry in @entries() {
+      if entry.member == member {
+        @are_rows(rows, max(position - above, 0), min(position + below + 1, @size()))
+      }
+    }
+  }
+
+  position = @better.position_for(try @marks.get(member), @order)
+  @rows(max(position - above, 0), min(position + below + 1, @size()))
+}
+
+// Everyone with `low <= score <= high`, best first. `low` is the smaller bound even when lower
+// scores are better.
+pub fn Standings.between(self, low: Score, high: Score) -> List<Standing<Member, Score>>
+    fails Incomparable {
+  spec best_bound = if @better == :higher { high } else { low }
+  spec first = @entries().count(entry => beats(@better, entry.mark.score, best_bound))
+  claim fails == (low != low or high != high)
+  claim if succeeds { @are_rows(result, first, first + result.size) }
+  claim if succeeds {
+    every position, entry in @entries() {
+      (first <= position < first + result.size) == (low <= entry.mark.score <= high)
+    }
+  }
+
+  if low != low or high != high { fail Incomparable {} }
+  if high < low { return [] }
+  match @better {
+    :higher => @rows(@count_better(high), @count_as_good(low))
+    :lower => @rows(@count_better(low), @count_as_good(high))
+  }
+}
+
 // Submits a score, and adds the member if it's new. Returns whether anything changed, which it
 // doesn't for a repeat of the member's score, or for a worse one when the best counts.
 pub fn Standings.submit(edit self, member: Member, score: Score) -> ignorable Bool

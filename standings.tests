@@ -98,3 +98,21 @@ test "submitting a listing in order rebuilds the standings, with ties in the sam
   for row in board.all() { rebuilt.submit(row.member, row.score) }
   expect rebuilt.all() == board.all()
 }
+
+expect contest().around("cy", 1, 1).map(rows => listed(rows)) == "2 bo, 2 cy, 4 di"
+expect contest().around("ann", 2, 1).map(rows => listed(rows)) == "1 ann, 2 bo"
+expect contest().around("nobody", 1, 1) is none
+expect listed(contest().between(5, 7)) == "2 bo, 2 cy, 4 di"
+expect contest().between(7, 5).is_empty()
+
+test "a band is given from low to high even when lower is better" {
+  var laps = Standings<Text, Duration>.new(:best, better: :lower)
+  for (name, time) in [("ann", 62s), ("bo", 59s), ("cy", 75s)] { laps.submit(name, time) }
+  expect laps.between(59s, 70s).map(row => row.member) == ["bo", "ann"]
+}
+
+test "NaN can't be the end of a band" {
+  board = Standings<Text, F64>.new(:latest)
+  expect board.between(nan, 1.0) fails Incomparable {}
+  expect board.between(1.0, nan) fails Incomparable {}
+}

@@ -60,6 +60,13 @@ fn expect_same_member(board: Standings<Int, Int>, model: Model, member: Int) {
   expect board.score(member) == model.score(member)
   expect board.rank(member) == model.rank(member)
   expect board.has(member) == (model.score(member) is not none)
+
+  rows = model.rows()
+  at = rows.find_where(row => row.member == member)
+  for (above, below) in [(0, 0), (1, 2), (9, 1), (0, 9)] {
+    expect board.around(member, above, below)
+      == at.map(i => rows[..i].last_items(above) + rows[i..].first_items(below + 1))
+  }
 }
 
 fn expect_same_listings(board: Standings<Int, Int>, rows: [Standing<Int, Int>]) {
@@ -70,6 +77,12 @@ fn expect_same_listings(board: Standings<Int, Int>, rows: [Standing<Int, Int>]) 
     expect board.top_with_ties(count)
       == rows.filter(row => top.any(kept => kept.score == row.score))
     expect board.page(count, 3) == rows[top.size..].first_items(3)
+  }
+
+  for low in -1..=5 {
+    for high in -1..=5 {
+      expect board.between(low, high) == rows.filter(row => low <= row.score <= high)
+    }
   }
 }
 
