@@ -11,6 +11,7 @@ fn call_everything<Member: Key + Copy + Owned, Score: Ordered + Copy + Owned>(
   _ = board.rank(member)
   _ = (board.all(), board.top(3), board.top_with_ties(3), board.page(3, 3))
   _ = (board.around(member, 3, 3), board.between(score, score))
+  _ = board.submit_and_report(member, score)
   board.remove(member)
 }
 

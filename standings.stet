@@ -27,6 +27,19 @@ Incomparable is Shown {
 // One row of a listing.
 pub data Standing<Member, Score> { rank: Int, member: Member, score: Score }
 
+// What an update did to a member's standing.
+pub data Report<Member> {
+  // False if the score was a repeat, or a worse one when the best counts.
+  counted: Bool,
+  // This is none for a newcomer.
+  old_rank: Int?,
+  rank: Int,
+  // Those it now outranks and didn't before, best first. For a newcomer, that's everyone below it.
+  passed: List<Member>,
+  // Those who now outrank it and didn't before, best first. For a newcomer, that's nobody.
+  fell_behind: List<Member>,
+}
+
 // A member's score, and when it got there. Arrivals are numbered in order, so no two marks tie.
 type Mark<Score> { score: Score, arrival: Int }
 
@@ -178,15 +191,7 @@ pub fn Standings.submit(edit self, member: Member, score: Score) -> ignorable Bo
     fails Incomparable {
   claim fails == (score != score)
   claim if succeeds { result == (old self).would_count(member, score) }
-  claim if succeeds and result {
-    @marks.get(member) is some(mark)
-      and identical(mark.score, score)
-      and every entry in (old self).entries() { entry.mark.arrival < mark.arrival }
-  } else {
-    identical(self, old self)
-  }
-
-  claim @differs_only_in(member, old self)
+  claim if succeeds { @follows_submit(old self, member, score) } else { identical(self, old self) }
 
   if score != score { fail Incomparable {} }
   if @score(member) is some(held) {
@@ -201,6 +206,41 @@ pub fn Standings.submit(edit self, member: Member, score: Score) -> ignorable Bo
 
   @add(member, score)
   true
+}
+
+// Does what `submit` does, and reports who was overtaken. It takes time for each member that it
+// reports, so load large standings with `submit`.
+pub fn Standings.submit_and_report(edit self, member: Member, score: Score) -> Report<Member>
+    fails Incomparable {
+  claim fails == (score != score)
+  claim if succeeds { @follows_submit(old self, member, score) } else { identical(self, old self) }
+  claim if succeeds { result.counted == (old self).would_count(member, score) }
+  claim if succeeds {
+    result.old_rank == (old self).rank(member) and result.rank == @rank(member)
+  }
+
+  claim if succeeds {
+    every other: Member {
+      result.passed.has(other)
+        == (@outranks(member, other) and not (old self).outranks(member, other))
+    }
+  }
+
+  claim if succeeds {
+    every other: Member {
+      result.fell_behind.has(other)
+        == ((old self).has(member)
+          and @outranks(other, member)
+          and not (old self).outranks(other, member))
+    }
+  }
+
+  old_rank = @rank(member)
+  old_mark = copy @marks.get(member)
+  counted = @submit(member, score)
+  mark = @marks[member]
+  (passed, fell_behind) = @crossed(old_mark, mark)
+  Report { counted, old_rank, rank: @rank_of(mark), passed, fell_behind }
 }
 
 // Removes a member, and returns its score. If it comes back, it starts afresh.
@@ -265,6 +305,62 @@ fn Standings.rows(self, start: Int, end: Int) -> List<Standing<Member, Score>> {
   rows
 }
 
+// Returns the members that are passed, and those that are fallen behind, in going from one mark to
+// another. Each lot is one run of the listing.
+fn Standings.crossed(
+  self,
+  old_mark: Mark<Score>?,
+  mark: Mark<Score>,
+) -> (List<Member>, List<Member>) {
+  proved require mark.score == mark.score, if old_mark is some(was) { was.score == was.score }
+  claim every other: Member {
+    result.0.has(other)
+      == (@marks.get(other) is some(theirs)
+        and @is_ahead(mark, theirs)
+        and not (old_mark is some(was) and @is_ahead(was, theirs)))
+  }
+
+  claim every other: Member {
+    result.1.has(other)
+      == (@marks.get(other) is some(theirs)
+        and @is_ahead(theirs, mark)
+        and old_mark is some(was)
+        and not @is_ahead(theirs, was))
+  }
+
+  (ahead, not_behind) = @bounds_of(mark)
+  was = old_mark else return (@members(not_behind, @size()), [])
+  (were_ahead, were_not_behind) = @bounds_of(was)
+  (@members(not_behind, were_not_behind), @members(were_ahead, ahead))
+}
+
+// Returns how many members are ahead of a mark, and how many are ahead of it or level with it.
+fn Standings.bounds_of(self, mark: Mark<Score>) -> (Size, Size) {
+  proved require mark.score == mark.score
+  claim splits_at(@entries(), result.0, entry => @is_ahead(entry.mark, mark))
+  claim splits_at(@entries(), result.1, entry => not @is_ahead(mark, entry.mark))
+
+  if @ties != :first_come {
+    return (@count_better(mark.score), @count_as_good(mark.score))
+  }
+
+  (
+    @better.position_for(mark, @order),
+    @order.partition_point(entry => not @better.lists_above(mark, entry.mark)),
+  )
+}
+
+// The members from `start` up to `end`, which is none of them if `end` comes first.
+fn Standings.members(self, start: Size, end: Size) -> List<Member> {
+  require start <= @size() and end <= @size()
+  claim every member: Member {
+    result.has(member) == any position in start..end { @entries()[position].member == member }
+  }
+
+  if end <= start { return [] }
+  @order.slice(start, end).map(entry => entry.member)
+}
+
 fn Standings.rank_of(self, mark: Mark<Score>) -> Int {
   proved require mark.score == mark.score
   claim result == @true_rank(mark)
@@ -307,6 +403,14 @@ fn Better.prefers<Score: Ordered>(self, score: Score, other: Score) -> Bool {
   }
 }
 
+fn Better.lists_above<Score: Ordered>(self, mark: Mark<Score>, other: Mark<Score>) -> Bool {
+  if mark.score == other.score {
+    mark.arrival < other.arrival
+  } else {
+    @prefers(mark.score, other.score)
+  }
+}
+
 // Returns where a mark is listed, or would be.
 fn Better.position_for<Member: Owned, Score: Ordered + Owned>(
   self,
@@ -316,14 +420,7 @@ fn Better.position_for<Member: Owned, Score: Ordered + Owned>(
   proved require mark.score == mark.score and is_best_first(self, order.items())
   claim splits_at(order.items(), result, entry => is_listed_above(self, entry.mark, mark))
 
-  order.partition_point(entry => {
-    other = entry.mark
-    if other.score == mark.score {
-      other.arrival < mark.arrival
-    } else {
-      @prefers(other.score, mark.score)
-    }
-  })
+  order.partition_point(entry => @lists_above(entry.mark, mark))
 }
 
 // Returns where a score is among the levels, or would be.
@@ -478,6 +575,32 @@ proof fn rank_follows_from_above<Member: Key + Copy + Owned, Score: Ordered + Co
 spec fn Standings.would_count(self, member: Member, score: Score) -> Bool {
   held = @score(member) else return true
   beats(@better, score, held) or (@keep == :latest and beats(@better, held, score))
+}
+
+// A score that counts becomes the member's, and arrives after all the others. Nothing else changes.
+spec fn Standings.follows_submit(
+  self,
+  before: Standings<Member, Score>,
+  member: Member,
+  score: Score,
+) -> Bool {
+  if not before.would_count(member, score) { return identical(self, before) }
+  mark = @marks.get(member) else return false
+  identical(mark.score, score)
+    and @differs_only_in(member, before)
+    and every entry in before.entries() { entry.mark.arrival < mark.arrival }
+}
+
+spec fn Standings.is_ahead(self, mark: Mark<Score>, other: Mark<Score>) -> Bool {
+  if @ties == :first_come {
+    is_listed_above(@better, mark, other)
+  } else {
+    beats(@better, mark.score, other.score)
+  }
+}
+
+spec fn Standings.outranks(self, member: Member, other: Member) -> Bool {
+  @marks.get(member) is some(own) and @marks.get(other) is some(theirs) and @is_ahead(own, theirs)
 }
 
 spec fn Standings.differs_only_in(self, member: Member, before: Standings<Member, Score>) -> Bool {

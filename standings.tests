@@ -42,6 +42,7 @@ test "NaN is refused, and changes nothing" {
   var board = Standings<Text, F64>.new(each(Keep.all))
   board.submit("ann", 1.5)
   expect board.submit(each("ann", "bo"), nan) fails Incomparable {}
+  expect board.submit_and_report("ann", nan) fails Incomparable {}
   expect board.score("ann") == 1.5 and board.size() == 1
 }
 
@@ -115,4 +116,39 @@ test "NaN can't be the end of a band" {
   board = Standings<Text, F64>.new(:latest)
   expect board.between(nan, 1.0) fails Incomparable {}
   expect board.between(1.0, nan) fails Incomparable {}
+}
+
+test "a rise reports who was passed, and a fall who got ahead" {
+  var board = contest()
+  expect board.submit_and_report("di", 8)
+    == Report { counted: true, old_rank: 4, rank: 2, passed: ["bo", "cy"], fell_behind: [] }
+  expect board.submit_and_report("ann", 0)
+    == Report { counted: true, old_rank: 1, rank: 4, passed: [], fell_behind: ["di", "bo", "cy"] }
+}
+
+test "drawing level passes nobody, and pulling out of a tie does" {
+  var board = contest(each(:shared_with_gaps, :shared_without_gaps))
+  expect board.submit_and_report("di", 7).passed.is_empty()
+  expect board.submit_and_report("di", 8).passed == ["bo", "cy"]
+  expect board.submit_and_report("di", 7).fell_behind.is_empty()
+  expect board.submit_and_report("di", 6).fell_behind == ["bo", "cy"]
+}
+
+test "under first-come ranking, dropping to a score falls behind those who hold it" {
+  var board = contest(:first_come)
+  expect board.submit_and_report("ann", 7).fell_behind == ["bo", "cy"]
+}
+
+test "a newcomer passes everyone below it, and falls behind nobody" {
+  var board = contest()
+  expect board.submit_and_report("ed", 7)
+    == Report { counted: true, old_rank: none, rank: 2, passed: ["di"], fell_behind: [] }
+}
+
+test "a score that doesn't count overtakes nobody" {
+  var board = Standings<Text, Int>.new(:best)
+  board.submit("ann", 9)
+  board.submit("bo", 7)
+  expect board.submit_and_report("ann", 1)
+    == Report { counted: false, old_rank: 1, rank: 1, passed: [], fell_behind: [] }
 }

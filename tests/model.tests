@@ -1,10 +1,10 @@
 // Compares the package with a slow model that's written from SPEC.md, and shares no code with it.
-import standings { Better, Keep, Standing, Standings, Ties }
+import standings { Better, Keep, Report, Standing, Standings, Ties }
 
 // There are few members and scores, so that updates and ties are common.
 type Member = Int where 0 <= it < 8
 type Score = Int where 0 <= it < 5
-type Step = submit(Member, Score) | remove(Member)
+type Step = submit(Member, Score) | report(Member, Score) | remove(Member)
 
 // The scores are in the order that they were reached.
 type Model { keep: Keep, ties: Ties, better: Better, scores: List<(Int, Int)> = [] }
@@ -49,9 +49,37 @@ fn Model.submit(edit self, member: Int, score: Int) -> Bool {
   true
 }
 
+fn Model.outranks(self, member: Int, other: Int) -> Bool {
+  @rank(member) is some(own) and @rank(other) is some(theirs) and own < theirs
+}
+
+// Compares the member's rank with each other's, before and after.
+fn Model.submit_and_report(edit self, member: Int, score: Int) -> Report<Int> {
+  before = copy self
+  counted = @submit(member, score)
+  old_rank = before.rank(member)
+  everyone = @best_first().map(((who, _)) => who)
+  Report {
+    counted,
+    old_rank,
+    rank: @rank(member) else never,
+    passed: everyone.filter(
+      other => @outranks(member, other) and not before.outranks(member, other)
+    ),
+    fell_behind: everyone.filter(
+      other => old_rank is not none
+        and @outranks(other, member)
+        and not before.outranks(other, member)
+    ),
+  }
+}
+
 fn take_step(edit board: Standings<Int, Int>, edit model: Model, step: Step) {
   match step {
     :submit(member, score) => expect board.submit(member, score) == model.submit(member, score)
+    :report(member, score) => {
+      expect board.submit_and_report(member, score) == model.submit_and_report(member, score)
+    }
     :remove(member) => expect board.remove(member) == model.remove(member)
   }
 }
