@@ -5,6 +5,8 @@ pub module
 
 import ./sequence { Sequence }
 
+part proofs/standings
+
 // Which of a member's scores counts.
 pub type Keep = latest | best
 
@@ -102,12 +104,25 @@ pub fn Standings.rank(self, member: Member) -> Int? {
     @marks.get(member) is some(mark) and rank == @true_rank(mark)
   }
 
-  @rank_of(try @marks.get(member))
+  // However ties are ranked, nobody gets a better rank without being ahead, or the other way round.
+  claim if result is some(rank) {
+    every other, theirs in @marks { (rank < @true_rank(theirs)) == @outranks(member, other) }
+  }
+
+  mark = try @marks.get(member)
+  prove every _, theirs in @marks {
+    (@true_rank(mark) < @true_rank(theirs)) == @is_ahead(mark, theirs)
+  } by {
+    ranks_follow_order(self, mark, theirs)
+  }
+
+  @rank_of(mark)
 }
 
 // Everyone, best first. In every listing, equal scores are in the order that they were reached.
 pub fn Standings.all(self) -> List<Standing<Member, Score>> {
   claim @are_rows(result, 0, @size())
+  claim has_no_repeats(result.map(row => row.member))
 
   @rows(0, @size())
 }
@@ -235,6 +250,10 @@ pub fn Standings.submit_and_report(edit self, member: Member, score: Score) -> R
     }
   }
 
+  claim if succeeds {
+    has_no_repeats(result.passed) and has_no_repeats(result.fell_behind)
+  }
+
   old_rank = @rank(member)
   old_mark = copy @marks.get(member)
   counted = @submit(member, score)
@@ -328,6 +347,8 @@ fn Standings.crossed(
         and not @is_ahead(theirs, was))
   }
 
+  claim has_no_repeats(result.0) and has_no_repeats(result.1)
+
   (ahead, not_behind) = @bounds_of(mark)
   was = old_mark else return (@members(not_behind, @size()), [])
   (were_ahead, were_not_behind) = @bounds_of(was)
@@ -356,6 +377,8 @@ fn Standings.members(self, start: Size, end: Size) -> List<Member> {
   claim every member: Member {
     result.has(member) == any position in start..end { @entries()[position].member == member }
   }
+
+  claim has_no_repeats(result)
 
   if end <= start { return [] }
   @order.slice(start, end).map(entry => entry.member)
@@ -478,23 +501,16 @@ spec fn splits_at<T: Exact>(items: [T], position: Int, passes: fn(T) -> Bool) ->
   0 <= position <= items.size and every i, item in items { passes(item) == (i < position) }
 }
 
+spec fn has_no_repeats<Member: Key>(members: [Member]) -> Bool {
+  every j in 0..members.size {
+    every i in 0..j { members[i] != members[j] }
+  }
+}
+
 spec fn is_falling<Score: Ordered>(better: Better, levels: [Score]) -> Bool {
   every j in 0..levels.size {
     every i in 0..j { beats(better, levels[i], levels[j]) }
   }
-}
-
-proof fn held_beside_or_nowhere<Member, Score: Ordered>(
-  better: Better,
-  entries: [Entry<Member, Score>],
-  position: Int,
-  mark: Mark<Score>,
-) {
-  require is_best_first(better, entries)
-  require splits_at(entries, position, entry => is_listed_above(better, entry.mark, mark))
-  require position == 0 or entries[position - 1].mark.score != mark.score
-  require position == entries.size or entries[position].mark.score != mark.score
-  claim every entry in entries { entry.mark.score != mark.score }
 }
 
 // The levels are the scores that someone holds, best first and each just once.
@@ -527,48 +543,6 @@ spec fn Standings.are_rows(self, rows: [Standing<Member, Score>], start: Int, en
     row.member == entry.member
       and identical(row.score, entry.mark.score)
       and row.rank == @true_rank(entry.mark)
-  }
-}
-
-proof fn rank_follows_from_above<Member: Key + Copy + Owned, Score: Ordered + Copy + Owned>(
-  board: Standings<Member, Score>,
-  position: Int,
-  above: Mark<Score>,
-  mark: Mark<Score>,
-) {
-  require 0 < position < board.size()
-
-  require identical(above, board.entries()[position - 1].mark)
-  require identical(mark, board.entries()[position].mark)
-  claim board.true_rank(mark)
-    == if board.ties != :first_come and above.score == mark.score {
-      board.true_rank(above)
-    } else if board.ties == :shared_without_gaps {
-      board.true_rank(above) + 1
-    } else {
-      position + 1
-    }
-
-  if board.ties == :first_come {
-    prove splits_at(
-      board.entries(),
-      position,
-      other => is_listed_above(board.better, other.mark, mark),
-    )
-  } else if above.score != mark.score {
-    if board.ties == :shared_with_gaps {
-      prove splits_at(
-        board.entries(),
-        position,
-        other => beats(board.better, other.mark.score, mark.score),
-      )
-    } else {
-      levels = board.levels.items()
-      if levels.find_where(level => level == above.score) is some(at) {
-        prove splits_at(levels, at, level => beats(board.better, level, above.score))
-        prove splits_at(levels, at + 1, level => beats(board.better, level, mark.score))
-      }
-    }
   }
 }
 

@@ -1,0 +1,105 @@
+// Lemmas that help the prover. The claims that they support are in standings.stet.
+part of standings
+
+proof fn held_beside_or_nowhere<Member, Score: Ordered>(
+  better: Better,
+  entries: [Entry<Member, Score>],
+  position: Int,
+  mark: Mark<Score>,
+) {
+  require is_best_first(better, entries)
+  require splits_at(entries, position, entry => is_listed_above(better, entry.mark, mark))
+  require position == 0 or entries[position - 1].mark.score != mark.score
+  require position == entries.size or entries[position].mark.score != mark.score
+  claim every entry in entries { entry.mark.score != mark.score }
+}
+
+proof fn rank_follows_from_above<Member: Key + Copy + Owned, Score: Ordered + Copy + Owned>(
+  board: Standings<Member, Score>,
+  position: Int,
+  above: Mark<Score>,
+  mark: Mark<Score>,
+) {
+  require 0 < position < board.size()
+
+  require identical(above, board.entries()[position - 1].mark)
+  require identical(mark, board.entries()[position].mark)
+  claim board.true_rank(mark)
+    == if board.ties != :first_come and above.score == mark.score {
+      board.true_rank(above)
+    } else if board.ties == :shared_without_gaps {
+      board.true_rank(above) + 1
+    } else {
+      position + 1
+    }
+
+  if board.ties == :first_come {
+    prove splits_at(
+      board.entries(),
+      position,
+      other => is_listed_above(board.better, other.mark, mark),
+    )
+  } else if above.score != mark.score {
+    if board.ties == :shared_with_gaps {
+      prove splits_at(
+        board.entries(),
+        position,
+        other => beats(board.better, other.mark.score, mark.score),
+      )
+    } else {
+      levels = board.levels.items()
+      if levels.find_where(level => level == above.score) is some(at) {
+        prove splits_at(levels, at, level => beats(board.better, level, above.score))
+        prove splits_at(levels, at + 1, level => beats(board.better, level, mark.score))
+      }
+    }
+  }
+}
+
+proof fn ranks_follow_order<Member: Key + Copy + Owned, Score: Ordered + Copy + Owned>(
+  board: Standings<Member, Score>,
+  mark: Mark<Score>,
+  other: Mark<Score>,
+) {
+  require any entry in board.entries() { identical(entry.mark, mark) }
+  require other.score == other.score
+  claim if board.is_ahead(mark, other) {
+    board.true_rank(mark) < board.true_rank(other)
+  } else {
+    board.true_rank(mark) >= board.true_rank(other)
+  }
+
+  better = board.better
+  if board.ties == :shared_with_gaps {
+    counts_compare(
+      board.entries(),
+      entry => beats(better, entry.mark.score, mark.score),
+      entry => beats(better, entry.mark.score, other.score),
+    )
+  } else if board.ties == :shared_without_gaps {
+    counts_compare(
+      board.levels.items(),
+      level => beats(better, level, mark.score),
+      level => beats(better, level, other.score),
+    )
+  } else {
+    counts_compare(
+      board.entries(),
+      entry => is_listed_above(better, entry.mark, mark),
+      entry => is_listed_above(better, entry.mark, other),
+    )
+  }
+}
+
+proof fn counts_compare<T: Exact>(items: [T], first: fn(T) -> Bool, second: fn(T) -> Bool) {
+  claim if items.all(item => first(item) or not second(item)) {
+    items.count(first) >= items.count(second)
+  }
+
+  claim if items.all(item => second(item) or not first(item)) {
+    items.count(first) + Int(items.any(item => second(item) and not first(item)))
+      <= items.count(second)
+  }
+
+  if items.size > 0 { counts_compare(items[..items.size - 1], first, second) }
+}
