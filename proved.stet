@@ -2,6 +2,11 @@
 // function is proved for the types that it's called with, so this calls each one with several.
 import ./standings { Standings }
 
+// This covers the modules that are imported here. If it were in standings.stet, or if that had a
+// `proved require`, each user's build would have to repeat the proofs for its own type of score,
+// and for some, such as a list of floats, it can't.
+must only panic explicitly
+
 fn call_everything<Member: Key + Copy + Owned, Score: Ordered + Copy + Owned>(
   member: Member,
   score: Score,

@@ -175,7 +175,8 @@ fn Sequence.take_root(edit self) -> Box<Node<T>> {
 }
 
 fn rooted_at<T: Owned>(take node: Box<Node<T>>) -> Sequence<T> {
-  Sequence { size: node.left.size + 1 + node.right.size, root: node }
+  size = Size.of(node.left.size + 1 + node.right.size) else panic("no memory holds that many nodes")
+  Sequence { size, root: node }
 }
 
 fn Sequence.weight(self) -> Int { @size + 1 }

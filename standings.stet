@@ -270,6 +270,10 @@ pub fn Standings.remove(edit self, member: Member) -> ignorable Score? {
 
   mark = try @marks.swap_remove(member)
   position = @better.position_for(mark, @order)
+  proof if @ties == :shared_without_gaps {
+    levels_after_removal(@better, @levels.items(), @order.items(), position)
+  }
+
   _ = @order.remove(position)
   if @ties == :shared_without_gaps and not is_held_beside(@order, position, mark.score) {
     proof held_beside_or_nowhere(@better, @order.items(), position, mark)
@@ -280,7 +284,7 @@ pub fn Standings.remove(edit self, member: Member) -> ignorable Score? {
 }
 
 fn Standings.add(edit self, member: Member, score: Score) {
-  proved require not @has(member) and score == score
+  require not @has(member) and score == score
   claim identical(@marks.get(member), some(Mark { score, arrival: old @next_arrival }))
   claim @differs_only_in(member, old self)
 
@@ -331,7 +335,7 @@ fn Standings.crossed(
   old_mark: Mark<Score>?,
   mark: Mark<Score>,
 ) -> (List<Member>, List<Member>) {
-  proved require mark.score == mark.score, if old_mark is some(was) { was.score == was.score }
+  require mark.score == mark.score, if old_mark is some(was) { was.score == was.score }
   claim every other: Member {
     result.0.has(other)
       == (@marks.get(other) is some(theirs)
@@ -357,7 +361,7 @@ fn Standings.crossed(
 
 // Returns how many members are ahead of a mark, and how many are ahead of it or level with it.
 fn Standings.bounds_of(self, mark: Mark<Score>) -> (Size, Size) {
-  proved require mark.score == mark.score
+  require mark.score == mark.score
   claim splits_at(@entries(), result.0, entry => @is_ahead(entry.mark, mark))
   claim splits_at(@entries(), result.1, entry => not @is_ahead(mark, entry.mark))
 
@@ -385,7 +389,7 @@ fn Standings.members(self, start: Size, end: Size) -> List<Member> {
 }
 
 fn Standings.rank_of(self, mark: Mark<Score>) -> Int {
-  proved require mark.score == mark.score
+  require mark.score == mark.score
   claim result == @true_rank(mark)
 
   1 + match @ties {
@@ -396,14 +400,14 @@ fn Standings.rank_of(self, mark: Mark<Score>) -> Int {
 }
 
 fn Standings.count_better(self, score: Score) -> Size {
-  proved require score == score
+  require score == score
   claim splits_at(@entries(), result, entry => beats(@better, entry.mark.score, score))
 
   @order.partition_point(entry => @better.prefers(entry.mark.score, score))
 }
 
 fn Standings.count_as_good(self, score: Score) -> Size {
-  proved require score == score
+  require score == score
   claim splits_at(@entries(), result, entry => not beats(@better, score, entry.mark.score))
 
   @order.partition_point(entry => not @better.prefers(score, entry.mark.score))
@@ -415,6 +419,8 @@ fn is_held_beside<Member: Owned, Score: Ordered + Owned>(
   position: Size,
   score: Score,
 ) -> Bool {
+  require position <= order.size
+
   (position > 0 and order.at(position - 1).mark.score == score)
     or (position < order.size and order.at(position).mark.score == score)
 }
@@ -440,16 +446,20 @@ fn Better.position_for<Member: Owned, Score: Ordered + Owned>(
   mark: Mark<Score>,
   order: Sequence<Entry<Member, Score>>,
 ) -> Size {
-  proved require mark.score == mark.score and is_best_first(self, order.items())
-  claim splits_at(order.items(), result, entry => is_listed_above(self, entry.mark, mark))
+  require mark.score == mark.score
+  claim if is_best_first(self, order.items()) {
+    splits_at(order.items(), result, entry => is_listed_above(self, entry.mark, mark))
+  }
 
   order.partition_point(entry => @lists_above(entry.mark, mark))
 }
 
 // Returns where a score is among the levels, or would be.
 fn Better.level_for<Score: Ordered + Owned>(self, score: Score, levels: Sequence<Score>) -> Size {
-  proved require score == score and is_falling(self, levels.items())
-  claim splits_at(levels.items(), result, level => beats(self, level, score))
+  require score == score
+  claim if is_falling(self, levels.items()) {
+    splits_at(levels.items(), result, level => beats(self, level, score))
+  }
 
   levels.partition_point(level => @prefers(level, score))
 }

@@ -103,3 +103,27 @@ proof fn counts_compare<T: Exact>(items: [T], first: fn(T) -> Bool, second: fn(T
 
   if items.size > 0 { counts_compare(items[..items.size - 1], first, second) }
 }
+
+// An entry's level stays if someone else holds that score, and otherwise goes with it.
+proof fn levels_after_removal<Member, Score: Ordered>(
+  better: Better,
+  levels: [Score],
+  entries: [Entry<Member, Score>],
+  position: Int,
+) {
+  require 0 <= position < entries.size and are_levels_of(better, levels, entries)
+
+  spec score = entries[position].mark.score
+  spec rest = entries.without(position)
+  claim if any entry in rest { entry.mark.score == score } {
+    are_levels_of(better, levels, rest)
+  } else {
+    every at, level in levels {
+      if level == score { are_levels_of(better, levels.without(at), rest) }
+    }
+  }
+
+  prove every i in 0..entries.size {
+    i == position or identical(rest[if i < position { i } else { i - 1 }], entries[i])
+  }
+}
