@@ -86,13 +86,25 @@ pub fn Standings.new(
 }
 
 // The number of members.
-pub fn Standings.size(self) -> Size { @order.size }
+pub fn Standings.size(self) -> Size {
+  claim result == @entries().size
 
-pub fn Standings.has(self, member: Member) -> Bool { @marks.has(member) }
+  @order.size
+}
+
+pub fn Standings.has(self, member: Member) -> Bool {
+  claim result == any entry in @entries() { entry.member == member }
+
+  @marks.has(member)
+}
 
 // The score that counts for a member.
 pub fn Standings.score(self, member: Member) -> read Score? {
   from self
+  claim (result is not none) == @has(member)
+  claim every entry in @entries() {
+    if entry.member == member { result is some(score) and identical(score, entry.mark.score) }
+  }
 
   @marks.get(member)?.score
 }
