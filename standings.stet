@@ -319,6 +319,7 @@ fn Standings.rows(self, start: Int, end: Int) -> List<Standing<Member, Score>> {
 
   var rows = List<Standing<Member, Score>>()
   for done, entry in take @order.slice(start, end) {
+    // The rows so far are right, so the next can take its rank from the last.
     invariant @are_rows(rows, start, start + done)
 
     position = start + done

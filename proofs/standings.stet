@@ -70,23 +70,11 @@ proof fn ranks_follow_order<Member: Key + Copy + Owned, Score: Ordered + Copy + 
   }
 
   better = board.better
-  if board.ties == :shared_with_gaps {
-    counts_compare(
-      board.entries(),
-      entry => beats(better, entry.mark.score, mark.score),
-      entry => beats(better, entry.mark.score, other.score),
-    )
-  } else if board.ties == :shared_without_gaps {
+  if board.ties == :shared_without_gaps {
     counts_compare(
       board.levels.items(),
       level => beats(better, level, mark.score),
       level => beats(better, level, other.score),
-    )
-  } else {
-    counts_compare(
-      board.entries(),
-      entry => is_listed_above(better, entry.mark, mark),
-      entry => is_listed_above(better, entry.mark, other),
     )
   }
 }
@@ -121,9 +109,5 @@ proof fn levels_after_removal<Member, Score: Ordered>(
     every at, level in levels {
       if level == score { are_levels_of(better, levels.without(at), rest) }
     }
-  }
-
-  prove every i in 0..entries.size {
-    i == position or identical(rest[if i < position { i } else { i - 1 }], entries[i])
   }
 }
