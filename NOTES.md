@@ -2,7 +2,7 @@
 
 ## Open questions
 SPEC.md leaves these open. Each has the answer that the package gives today.
-- **Does a tie count as passing?** No. A member passes those it is now ahead of and wasn't before, and falls behind those it is now behind and wasn't before. So drawing level passes nobody, and pulling out of a tie does. Rising, that is exactly the members whose place got worse.
+- **Does sharing a rank count as passing?** No. A member passes those it is now ahead of and wasn't before, and falls behind those it is now behind and wasn't before. So drawing level passes nobody, and pulling out of a tie does.
 - **Whom does a newcomer pass?** It starts below last place, so it passes everyone it lands ahead of, and falls behind nobody.
 - **Who "got there first"?** Whoever has held the score the longest, by the order of the calls. Repeating a score keeps a member's place. Leaving a score and coming back to it doesn't.
 
@@ -14,3 +14,10 @@ SPEC.md leaves these open. Each has the answer that the package gives today.
 5. A top list that includes ties never cuts a tied group apart.
 6. A band of scores has everyone within it and nobody else, and my neighborhood has the members right next to me.
 7. A score that can't be compared, such as NaN, is refused and changes nothing.
+
+## Other rules
+- Under first-come ranking, equal scores still count as a tied group for a top list with ties.
+- A top list counts members and not ranks, so without gaps the top 3 with ties may not reach rank 3.
+- A band whose low end is above its high end is empty.
+- A member that's removed and comes back starts afresh, even when the best score counts.
+- 0.0 and -0.0 tie, and the infinities are ordinary scores.

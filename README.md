@@ -1,2 +1,78 @@
 # standings
-A Stet package that keeps members in order of score, with tie-aware ranks.
+A Stet package for a contest, a sales chart or a list of the busiest pages. It keeps members in order of score as their scores change, with tie-aware ranks, neighborhoods around a member, and reports of who was overtaken.
+
+Add it with `stet add DIR acme/standings`, where DIR is this folder and `acme` is any scope you like.
+
+```stet
+import acme/standings { Standings }
+
+fn main() {
+  var board = Standings<Text, Int>.new(:best, :shared_with_gaps)
+  board.submit("Ann", 900)
+  board.submit("Bo", 700)
+  board.submit("Cy", 700)
+  board.submit("Di", 500)
+
+  // 1. Ann, 2. Bo and 2. Cy, since a tie isn't cut apart.
+  for row in board.top_with_ties(2) { Console.print("{row.rank}. {row.member}") }
+
+  // Di is now number 2, past Bo and Cy
+  report = board.submit_and_report("Di", 800)
+  Console.print("Di is now number {report.rank}, past {report.passed.join(" and ")}")
+}
+```
+
+demo/main.stet is a longer example, which `stet run demo/main.stet` builds and runs.
+
+## Choosing the rules
+`Standings<Member, Score>.new(keep, ties, better)` makes empty standings. A member is anything that can be a Map's key. A score is of any ordered type, such as a number, a Decimal, a Duration, or a tuple whose later parts break ties. Both have to own their data, so use Text and not Str.
+
+| Choice | Value | Meaning |
+|-|-|-|
+| `keep` | `:latest` | Each score replaces the member's last one. |
+| | `:best` | Only an improvement does. |
+| `ties` | `:shared_with_gaps` (default) | Scores of 9, 7, 7, 5 rank 1, 2, 2, 4. |
+| | `:shared_without_gaps` | They rank 1, 2, 2, 3. |
+| | `:first_come` | They rank 1, 2, 3, 4, by who got to the score first. |
+| `better` | `:higher` (default) | As for points. |
+| | `:lower` | As for lap times. |
+
+## Calls
+| Call | What it does |
+|-|-|
+| `submit(member, score)` | Submits a score, adding the member if it's new. Returns whether anything changed. |
+| `submit_and_report(member, score)` | The same, and returns a `Report` with `counted`, `old_rank`, `rank`, `passed` and `fell_behind`. |
+| `remove(member)` | Removes a member, and returns its score. |
+| `rank(member)`, `score(member)` | Its rank, from 1, and the score that counts. |
+| `has(member)`, `size()` | Whether it's a member, and how many there are. |
+| `around(member, above, below)` | The member, with up to that many rows on each side. |
+| `between(low, high)` | Everyone with `low <= score <= high`, whichever way is better. |
+| `top(count)` | The first `count` members. This may cut a tie. |
+| `top_with_ties(count)` | Those, and everyone else with the last one's score. |
+| `page(offset, count)`, `all()` | A stretch of the listing, or all of it. |
+
+- The listings return `Standing { rank, member, score }` rows, best first. Equal scores are in the order they were reached. To save standings, keep `all()`, and submit those rows in order to get them back.
+- `remove`, `rank`, `score` and `around` return none for someone who isn't a member.
+- A score or a bound that isn't equal to itself, such as NaN, fails with `Incomparable`.
+- `passed` has those the member now outranks and didn't before, and `fell_behind` those who now outrank it and didn't before. So under shared ranks, drawing level passes nobody. A newcomer passes everyone below it, and falls behind nobody.
+
+## Speed
+A call takes logarithmic time, plus time for each row or member that it returns. With a million Int members and scores, we measured under 2 µs for a rank, 4 to 7 µs for an update, and a peak of 200 MB for the whole benchmark, test/million.stet. A report can name nearly everyone, so load large standings with `submit`.
+
+## What's proved
+- Each member is listed exactly once, in order of score and then of arrival.
+- A score counts exactly when the chosen rule says so. Submitting or removing changes nobody else's score or arrival. A score that's refused or doesn't count changes nothing.
+- With gaps, a rank is one more than the number of members with better scores. Without gaps, it's one more than the number of different better scores. Under first-come, it's the member's place in the listing. In all three, one member has a better rank than another exactly when it's ahead.
+- A report names exactly the members that were passed or fallen behind, each once.
+- A top list with ties never cuts a tied group apart, and only a tie makes it longer than was asked for.
+- A band has everyone within it and nobody else. A neighborhood, a page and a top list are the right stretch of the listing. Every row has its true rank.
+- No index or lookup goes wrong. The counts of members and of updates are checked at run time, against limits of 2^56 and 2^63, and so is that a count you pass isn't negative.
+
+The proofs are checked for Text members with Int or F64 scores, and for Int members with Text or `(Int, Int)` scores (proved.stet). Other types run the same code.
+
+## What's only tested
+- That the tree stays balanced, which the speed and the depth of its recursion depend on.
+- That a report's members are in order, best first.
+- That submitting `all()` rebuilds the same standings.
+
+Every call is also compared with a slow model on generated histories (tests/model.tests).
