@@ -74,5 +74,6 @@ The proofs are checked for Text members with Int or F64 scores, and for Int memb
 - That the tree stays balanced, which the speed and the depth of its recursion depend on.
 - That a report's members are in order, best first.
 - That submitting `all()` rebuilds the same standings.
+- That a program which adds the package releases and runs, both with the example above and with Decimal, record, Duration, list, tuple and Text scores (test/users.sh).
 
 Every call is also compared with a slow model on generated histories (tests/model.tests).

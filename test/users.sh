@@ -1,0 +1,85 @@
+#!/bin/sh
+# Adds the package to a new program, as README.md says to, and releases and runs two versions of
+# that program. A release can be refused over a user's own score type when every test and proof
+# here passes, so the second one is written below, where the package's own checks don't see it.
+set -eu
+
+package=$PWD
+scratch=$(mktemp -d)
+trap 'rm -rf "$scratch"' EXIT
+cd "$scratch"
+stet new app tool empty > /dev/null
+cd app
+stet add "$package" acme/standings
+
+# Releases src/main.stet, and compares what it prints with the standard input.
+expect_output() {
+  cat > "$scratch/expected"
+  stet release < /dev/null
+  out/main > "$scratch/printed"
+  diff -u "$scratch/expected" "$scratch/printed"
+}
+
+awk '/^```/ { is_code = ($0 == "```stet"); next } is_code' "$package/README.md" > src/main.stet
+expect_output << 'END'
+1. Ann
+2. Bo
+2. Cy
+Di is now number 2, past Bo and Cy
+END
+
+cat > src/main.stet << 'END'
+import acme/standings { Standings }
+
+// A careful user asks for this, and it mustn't bring the package's proofs with it.
+must only panic explicitly
+
+type Usd = Decimal(2)
+
+data Medals { gold: Int, silver: Int }
+
+Medals is Ordered
+
+// Makes every call, since only the functions that a program reaches are built for its types.
+fn try_scores<Score: Ordered + Copy + Owned>(name: Str, low: Score, middle: Score, high: Score) {
+  var board = Standings<Text, Score>.new(:best, :shared_without_gaps)
+  for (member, score) in [("a", low), ("b", middle), ("c", middle), ("d", low), ("e", high)] {
+    board.submit(member, score)
+  }
+
+  passed = board.submit_and_report("d", high).passed.join("")
+  was_removed = board.remove("e") == high and not board.has("e")
+  listings = [
+    board.all(),
+    board.top(2),
+    board.top_with_ties(2),
+    board.page(2, 1),
+    board.around("a", 1, 1) else [],
+    board.between(low, middle),
+  ]
+
+  shown = listings.map(rows => rows.map(row => "{row.rank}{row.member}").join(""))
+  is_found = board.size() == 4 and board.score("d") == high and board.rank("a") == 3
+  Console.print("{name}: {passed} {was_removed} {is_found} {shown.join(" ")}")
+}
+
+fn main() {
+  try_scores<Usd>("Decimal", -0.01, 9.99, 10.00)
+  try_scores(
+    "record",
+    Medals { gold: 0, silver: 9 },
+    Medals { gold: 1, silver: 0 },
+    Medals { gold: 1, silver: 1 },
+  )
+
+  try_scores<Duration>("Duration", 900ms, 59s, 1m)
+  try_scores<List<Int>>("list", [], [1, 9], [2])
+  try_scores<List<F32>>("list of floats", [0.5], [0.5, 0.0], [1.5])
+  try_scores<(Int, F64)>("tuple", (1, 9.5), (2, 0.5), (2, 1.5))
+  try_scores<Text>("Text", "", "ab", "b")
+}
+END
+
+for name in Decimal record Duration list 'list of floats' tuple Text; do
+  echo "$name: bca true true 1d2b2c3a 1d2b 1d2b2c 2c 2c3a 2b2c3a"
+done | expect_output
