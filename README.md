@@ -52,6 +52,7 @@ demo/main.stet is a longer example, which `stet run demo/main.stet` builds and r
 | `page(offset, count)`, `all()` | A stretch of the listing, or all of it. |
 
 - The listings return `Standing { rank, member, score }` rows, best first. Equal scores are in the order they were reached. To save standings, keep `all()`, and submit those rows in order to get them back.
+- A count or an offset can be any Int from 0 up, so `top(Int.max_value())` lists everyone. A negative one is a mistake in the caller, and panics.
 - `remove`, `rank`, `score` and `around` return none for someone who isn't a member.
 - A score or a bound that isn't equal to itself, such as NaN, fails with `Incomparable`.
 - `passed` has those the member now outranks and didn't before, and `fell_behind` those who now outrank it and didn't before. So under shared ranks, drawing level passes nobody. A newcomer passes everyone below it, and falls behind nobody.
@@ -66,7 +67,7 @@ A call takes logarithmic time, plus time for each row or member that it returns.
 - A report names exactly the members that were passed or fallen behind, each once.
 - A top list with ties never cuts a tied group apart, and only a tie makes it longer than was asked for.
 - A band has everyone within it and nobody else. A neighborhood, a page and a top list are the right stretch of the listing. Every row has its true rank.
-- No index or lookup goes wrong. The counts of members and of updates are checked at run time, against limits of 2^56 and 2^63, and so is that a count you pass isn't negative.
+- No index, lookup or sum goes wrong, however large a count you pass. The counts of members and of updates are checked at run time, against limits of 2^56 and 2^63, and so is that a count you pass isn't negative.
 
 The proofs are checked for Text members with Int or F64 scores, and for Int members with Text or `(Int, Int)` scores (proved.stet). Other types run the same code.
 

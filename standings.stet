@@ -17,6 +17,9 @@ pub type Ties = shared_with_gaps | shared_without_gaps | first_come
 // Which way scores improve. Points are better when they're higher, and lap times when lower.
 pub type Better = higher | lower
 
+// A number of rows. Unlike a Size it has no upper limit, so `Int.max_value()` can ask for them all.
+pub type Count = Int where it >= 0
+
 // A score that isn't equal to itself, such as NaN, has no place in any order.
 pub data Incomparable {}
 
@@ -140,21 +143,22 @@ pub fn Standings.all(self) -> List<Standing<Member, Score>> {
 }
 
 // Up to `count` members, after skipping the first `offset`.
-pub fn Standings.page(self, offset: Size, count: Size) -> List<Standing<Member, Score>> {
+pub fn Standings.page(self, offset: Count, count: Count) -> List<Standing<Member, Score>> {
   claim @are_rows(result, min(offset, @size()), min(offset + count, @size()))
 
-  @rows(min(offset, @size()), min(offset + count, @size()))
+  start = min(offset, @size())
+  @rows(start, start + min(count, @size() - start))
 }
 
 // The first `count` members, or everyone if there are fewer. This may cut a tied group apart.
-pub fn Standings.top(self, count: Size) -> List<Standing<Member, Score>> {
+pub fn Standings.top(self, count: Count) -> List<Standing<Member, Score>> {
   claim @are_rows(result, 0, min(count, @size()))
 
   @page(0, count)
 }
 
 // The first `count` members, and everyone else who has the same score as the last of them.
-pub fn Standings.top_with_ties(self, count: Size) -> List<Standing<Member, Score>> {
+pub fn Standings.top_with_ties(self, count: Count) -> List<Standing<Member, Score>> {
   claim @are_rows(result, 0, result.size) and result.size >= min(count, @size())
 
   // Nobody who's left out has the score of someone who's in.
@@ -174,8 +178,8 @@ pub fn Standings.top_with_ties(self, count: Size) -> List<Standing<Member, Score
 pub fn Standings.around(
   self,
   member: Member,
-  above: Size,
-  below: Size,
+  above: Count,
+  below: Count,
 ) -> List<Standing<Member, Score>>? {
   claim (result is not none) == @has(member)
   claim if result is some(rows) {
@@ -187,7 +191,8 @@ pub fn Standings.around(
   }
 
   position = @better.position_for(try @marks.get(member), @order)
-  @rows(max(position - above, 0), min(position + below + 1, @size()))
+  next = position + 1
+  @rows(max(position - above, 0), next + min(below, @size() - next))
 }
 
 // Everyone with `low <= score <= high`, best first. `low` is the smaller bound even when lower

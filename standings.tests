@@ -106,6 +106,15 @@ expect contest().around("nobody", 1, 1) is none
 expect listed(contest().between(5, 7)) == "2 bo, 2 cy, 4 di"
 expect contest().between(7, 5).is_empty()
 
+test "a count may be as large as any Int" {
+  board = contest()
+  huge = each(Size.largest(), Size.largest() + 1, Int.max_value())
+  expect board.top(huge) == board.all() and board.top_with_ties(huge) == board.all()
+  expect listed(board.page(1, huge)) == "2 bo, 2 cy, 4 di"
+  expect board.page(huge, huge).is_empty()
+  expect board.around("cy", huge, huge) == board.all()
+}
+
 test "a band is given from low to high even when lower is better" {
   var laps = Standings<Text, Duration>.new(:best, better: :lower)
   for (name, time) in [("ann", 62s), ("bo", 59s), ("cy", 75s)] { laps.submit(name, time) }
