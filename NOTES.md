@@ -10,7 +10,7 @@ SPEC.md leaves these open. Each has the answer that the package gives today.
 1. I'm listed once, with the score that counts: my latest or my best, as was chosen. Nobody else's update changes it.
 2. Nobody with a worse score is listed above me, and among equal scores whoever got there first is listed first.
 3. Under shared ranking with gaps, my rank is one more than the number with better scores. Without gaps, it's one more than the number of different better scores. Under first-come ranking, it's my place in the list.
-4. An update reports exactly the members I passed or fell behind.
+4. An update reports exactly the members I passed or fell behind, best first.
 5. A top list that includes ties never cuts a tied group apart.
 6. A band of scores has everyone within it and nobody else, and my neighborhood has the members right next to me.
 7. A score that can't be compared, such as NaN, is refused and changes nothing.

@@ -64,7 +64,7 @@ A call takes logarithmic time, plus time for each row or member that it returns.
 - Each member is listed exactly once, in order of score and then of arrival.
 - A score counts exactly when the chosen rule says so. Submitting or removing changes nobody else's score or arrival. A score that's refused or doesn't count changes nothing.
 - With gaps, a rank is one more than the number of members with better scores. Without gaps, it's one more than the number of different better scores. Under first-come, it's the member's place in the listing. In all three, one member has a better rank than another exactly when it's ahead.
-- A report names exactly the members that were passed or fallen behind, each once.
+- A report names exactly the members that were passed or fallen behind, each once and in the listing's order.
 - A top list with ties never cuts a tied group apart, and only a tie makes it longer than was asked for.
 - A band has everyone within it and nobody else. A neighborhood, a page and a top list are the right stretch of the listing. Every row has its true rank.
 - No index, lookup or sum goes wrong, however large a count you pass. The counts of members and of updates are checked at run time, against limits of 2^56 and 2^63, and so is that a count you pass isn't negative.
@@ -73,7 +73,6 @@ The proofs are checked for Text members with Int or F64 scores, and for Int memb
 
 ## What's only tested
 - That the tree stays balanced, which the speed and the depth of its recursion depend on.
-- That a report's members are in order, best first.
 - That submitting `all()` rebuilds the same standings.
 - That a program which adds the package releases and runs, both with the example above and with Decimal, record, Duration, list, tuple and Text scores (test/users.sh).
 

@@ -271,6 +271,10 @@ pub fn Standings.submit_and_report(edit self, member: Member, score: Score) -> R
     has_no_repeats(result.passed) and has_no_repeats(result.fell_behind)
   }
 
+  claim if succeeds {
+    @are_in_order(result.passed) and @are_in_order(result.fell_behind)
+  }
+
   old_rank = @rank(member)
   old_mark = copy @marks.get(member)
   counted = @submit(member, score)
@@ -370,6 +374,7 @@ fn Standings.crossed(
   }
 
   claim has_no_repeats(result.0) and has_no_repeats(result.1)
+  claim @are_in_order(result.0) and @are_in_order(result.1)
 
   (ahead, not_behind) = @bounds_of(mark)
   was = old_mark else return (@members(not_behind, @size()), [])
@@ -400,7 +405,7 @@ fn Standings.members(self, start: Size, end: Size) -> List<Member> {
     result.has(member) == any position in start..end { @entries()[position].member == member }
   }
 
-  claim has_no_repeats(result)
+  claim has_no_repeats(result) and @are_in_order(result)
 
   if end <= start { return [] }
   @order.slice(start, end).map(entry => entry.member)
@@ -571,6 +576,17 @@ spec fn Standings.are_rows(self, rows: [Standing<Member, Score>], start: Int, en
     row.member == entry.member
       and identical(row.score, entry.mark.score)
       and row.rank == @true_rank(entry.mark)
+  }
+}
+
+// Each of these members is listed above the ones that follow it.
+spec fn Standings.are_in_order(self, members: [Member]) -> Bool {
+  every j in 0..members.size {
+    every i in 0..j {
+      @marks.get(members[i]) is some(upper)
+        and @marks.get(members[j]) is some(lower)
+        and is_listed_above(@better, upper, lower)
+    }
   }
 }
 
