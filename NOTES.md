@@ -14,6 +14,7 @@ SPEC.md leaves these open. Each has the answer that the package gives today.
 5. A top list that includes ties never cuts a tied group apart.
 6. A band of scores has everyone within it and nobody else, and my neighborhood has the members right next to me.
 7. A score that can't be compared, such as NaN, is refused and changes nothing.
+8. A call takes logarithmic time, plus time for each row or member that it returns.
 
 ## Other rules
 - Under first-come ranking, equal scores still count as a tied group for a top list with ties.

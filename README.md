@@ -73,6 +73,7 @@ The proofs are checked for Text members with Int or F64 scores, and for Int memb
 
 ## What's only tested
 - That the tree stays balanced, which the speed and the depth of its recursion depend on.
+- That each call's work is logarithmic, plus its rows. test/growth.py counts it on 500 and on 32,000 members, with and without a huge tie.
 - That submitting `all()` rebuilds the same standings.
 - That a program which adds the package releases and runs, both with the example above and with Decimal, record, Duration, list, tuple and Text scores (test/users.sh).
 

@@ -1,0 +1,56 @@
+#!/usr/bin/env python3
+"""Checks that each call takes logarithmic work, plus work for each row that it returns.
+
+It makes the calls in workload/calls.stet on small standings and on large ones. The work is counted
+by `stet eval --cost`, so the result doesn't depend on how fast or busy the machine is.
+"""
+import json
+import subprocess
+import sys
+
+SMALL, LARGE = 500, 32_000
+
+# Between those sizes a logarithm grows 1.7 times, and a linear cost 64 times. The limit leaves room
+# for a path through the tree that happens to be short in the small one.
+MAX_GROWTH = 3
+
+# In a long answer, each row should cost the same at any size. A search for each row wouldn't.
+MAX_GROWTH_PER_ROW = 1.2
+
+
+def measure(members):
+    """Returns the work and the number of rows for each (call, ties, better, shape, percent)."""
+    line = (
+        "run(each(Call.all), each(Ties.all), each(Better.all), each(Shape.all), "
+        f"{members}, each(0, 50, 100))"
+    )
+    command = ["stet", "eval", "workload/calls.stet", "--cost", "--json", "--for", "2m", line]
+    [result] = json.loads(subprocess.run(command, stdout=subprocess.PIPE).stdout)["lines"]
+    if not (result["cases"] and result["is_complete"]):
+        sys.exit(f"not every case ran: {result['message']}")
+
+    cases = {tuple(case["choices"]): case for case in result["cases"]}
+    measured = {}
+    for (call, *setup), case in cases.items():
+        if call != "nothing":
+            work = case["work"] - cases["nothing", *setup]["work"]
+            measured[call, *setup] = (work, int(case["results"][0]))
+    return measured
+
+
+def main():
+    small, large = measure(SMALL), measure(LARGE)
+    failures = 0
+    for case, (small_work, small_rows) in small.items():
+        large_work, large_rows = large[case]
+        growth = (large_work / (1 + large_rows)) / (small_work / (1 + small_rows))
+        limit = MAX_GROWTH_PER_ROW if large_rows > SMALL else MAX_GROWTH
+        if not 0 < growth <= limit:
+            failures += 1
+            print(f"{' '.join(case)}: the work grew {growth:.1f} times, and the limit is {limit}")
+
+    print(f"{failures} of {len(small)} cases grew too fast")
+    sys.exit(1 if failures else 0)
+
+
+main()
