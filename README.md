@@ -58,7 +58,7 @@ demo/main.stet is a longer example, which `stet run demo/main.stet` builds and r
 - `passed` has those the member now outranks and didn't before, and `fell_behind` those who now outrank it and didn't before. So under shared ranks, drawing level passes nobody. A newcomer passes everyone below it, and falls behind nobody.
 
 ## Speed
-A call takes logarithmic time, plus time for each row or member that it returns. With a million Int members and scores, we measured under 2 µs for a rank, 4 to 7 µs for an update, and a peak of 200 MB for the whole benchmark, test/million.stet. A report can name nearly everyone, so load large standings with `submit`.
+A call takes logarithmic time, plus time for each row or member that it returns. That's on average for adding a member, since a hash table has to grow now and then. With a million Int members and scores, we measured under 2 µs for a rank, 4 to 7 µs for an update, and a peak of 200 MB for the whole benchmark, test/million.stet. A report can name nearly everyone, so load large standings with `submit`.
 
 ## What's proved
 - Each member is listed exactly once, in order of score and then of arrival.
@@ -73,7 +73,7 @@ The proofs are checked for Text members with Int or F64 scores, and for Int memb
 
 ## What's only tested
 - That the tree stays balanced, which the speed and the depth of its recursion depend on.
-- That each call's work is logarithmic, plus its rows. test/growth.py counts it on 500 and on 32,000 members, with and without a huge tie.
+- That each call's work is logarithmic, plus its rows. test/growth.py counts it on 500 and on 32,000 members, with and without a huge tie, and test/million.stet has loose limits on the real time.
 - That submitting `all()` rebuilds the same standings.
 - That a program which adds the package releases and runs, both with the example above and with Decimal, record, Duration, list, tuple and Text scores (test/users.sh).
 

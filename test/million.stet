@@ -4,19 +4,32 @@ import standings { Standings, Ties }
 
 const members = 1_000_000
 const calls = 200_000
+const fewer_calls = 50_000
 
 // How the first scores are chosen. Rising scores would tip an unbalanced tree into a list.
 type Shape = scattered | rising | all_tied
 
-// `call` returns a number from its answer, which is printed so that the work can't be dropped.
+// These are some 30 times what we measured, which leaves room for a slow or busy machine. A call
+// that visited every member would take milliseconds. test/growth.py has the tight limits.
+const time_for_call = 200us
+const time_for_row = 5us
+
+// `call` returns how many rows or members it was given, or 1 for a single answer.
 fn time<E>(name: Str, count: Int, call: fn(Int) -> Int fails E) fails E {
   start = Clock.monotonic()
-  var total = 0
-  for n in 0..count { total += call(n) }
+  var rows = 0
+  for n in 0..count {
+    rows += call(n)
+
+    // Looking as it goes stops a slow call long before all of them have been made.
+    is_due = n % 1024 == 0 or n == count - 1
+    if is_due and Clock.monotonic() - start > time_for_call * count + time_for_row * rows {
+      panic("{name} is too slow")
+    }
+  }
+
   nanoseconds = (Clock.monotonic() - start).micros() * 1000 / count
-  Console.print(
-    "  {name.pad_end(18)} {nanoseconds.with_commas().pad_start(12)} ns  (total {total})"
-  )
+  Console.print("  {name.pad_end(18)} {nanoseconds.with_commas().pad_start(12)} ns  ({rows} rows)")
 }
 
 fn run(ties: Ties, shape: Shape) {
@@ -32,21 +45,41 @@ fn run(ties: Ties, shape: Shape) {
     Int(board.submit(member, score))
   })
 
-  time("rank", calls, _ => board.rank(rng.below(members)) else never)
+  time("rank", calls, _ => Int(board.rank(rng.below(members)) is not none))
   time("around, 11 rows", calls, _ => (board.around(rng.below(members), 5, 5) else never).size)
   time("top 10", calls, _ => board.top(10).size)
+  time("page of 10", fewer_calls, _ => board.page(rng.below(members), 10).size)
+
+  // When all are tied, these two list everyone.
+  tied_calls = if shape == :all_tied { 2 } else { fewer_calls }
+  time("top 10 with ties", tied_calls, _ => board.top_with_ties(10).size)
+  time("band of 10 scores", tied_calls, _ => {
+    low = board.score(rng.below(members)) else never
+    board.between(low, low + 9).size
+  })
+
   time("all", 1, _ => board.all().size)
   time("update", calls, _ => Int(board.submit(rng.below(members), rng.below(members))))
+  time("report a step up", fewer_calls, _ => step_up(edit board, rng.below(members)))
   check_ranks(board)
   time("last to first", 1, _ => {
     last = board.page(members - 1, 1)[0].member
-    passed = board.submit_and_report(last, members).passed.size
+    passed = board.submit_and_report(last, Int.max_value()).passed.size
     if passed != members - 1 { panic("the last member only passed {passed} others") }
     passed
   })
 
   time("remove", members, member => Int(board.remove(member) is not none))
   if board.size() != 0 { panic("{board.size()} members are left") }
+}
+
+// Raises a member's score by a little, and returns how many it passed. Leaving a huge tie would
+// pass all of it, so those who have 0 just repeat their score.
+fn step_up(edit board: Standings<Int, Int>, member: Int) -> Int {
+  score = board.score(member) else never
+  report = board.submit_and_report(member, if score == 0 { 0 } else { score + 5 })
+  if not report.fell_behind.is_empty() { panic("{member} fell behind by rising") }
+  report.passed.size
 }
 
 // A listing works its ranks out row by row, and `rank` searches for each, so one checks the other.
