@@ -67,12 +67,12 @@ A call takes logarithmic time, plus time for each row or member that it returns.
 - A report names exactly the members that were passed or fallen behind, each once and in the listing's order.
 - A top list with ties never cuts a tied group apart, and only a tie makes it longer than was asked for.
 - A band has everyone within it and nobody else. A neighborhood, a page and a top list are the right stretch of the listing. Every row has its true rank.
+- The trees beneath the standings stay balanced, and a balanced tree of n items is at most 2.41 log2(n + 1) deep. That a call only walks down them a few times is tested, and not proved.
 - No index, lookup or sum goes wrong, however large a count you pass. The counts of members and of updates are checked at run time, against limits of 2^56 and 2^63, and so is that a count you pass isn't negative.
 
 The proofs are checked for Text members with Int or F64 scores, and for Int members with Text or `(Int, Int)` scores (proved.stet). Other types run the same code.
 
 ## What's only tested
-- That the tree stays balanced, which the speed and the depth of its recursion depend on.
 - That each call's work is logarithmic, plus its rows. test/growth.py counts it on 500 and on 32,000 members, with and without a huge tie, and test/million.stet has loose limits on the real time.
 - That submitting `all()` rebuilds the same standings.
 - That a program which adds the package releases and runs, both with the example above and with Decimal, record, Duration, list, tuple and Text scores (test/users.sh).

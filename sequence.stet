@@ -22,8 +22,33 @@ pub spec fn Sequence.items(self) -> [T] {
   node.left.items() + [node.item] + node.right.items()
 }
 
+// At every node, neither side is too heavy for the other.
+pub spec fn Sequence.is_balanced(self) -> Bool {
+  node = @root else return true
+  has_balanced_sides(node) and is_within_ratio(node.left.size, node.right.size)
+}
+
+// The most nodes on any path down the tree.
+spec fn Sequence.height(self) -> Int {
+  claim result >= 0
+
+  node = @root else return 0
+  1 + max(node.left.height(), node.right.height())
+}
+
+// Each level multiplies the weight by at least 4/3, so the height is at most 2.41 log2(size + 1).
+pub proof fn height_is_logarithmic<T: Owned>(sequence: Sequence<T>) {
+  require sequence.is_balanced()
+  claim 4.power(sequence.height()) <= 3.power(sequence.height()) * (sequence.size + 1)
+
+  if sequence.root is some(node) {
+    height_is_logarithmic(node.left)
+    height_is_logarithmic(node.right)
+  }
+}
+
 pub fn Sequence.new() -> Sequence<T> {
-  claim result.size == 0
+  claim result.size == 0 and result.is_balanced()
 
   Sequence { size: 0, root: none }
 }
@@ -80,6 +105,7 @@ pub fn Sequence.insert(edit self, position: Int, take item: T) {
   require 0 <= position <= @size
   spec before = (old self).items()
   claim identical(@items(), before[..position] + [item] + before[position..])
+  claim if (old self).is_balanced() { @is_balanced() }
 
   if edit @root is some(node) {
     if position <= node.left.size {
@@ -101,6 +127,7 @@ pub fn Sequence.remove(edit self, position: Int) -> T {
   spec before = (old self).items()
   claim identical(result, before[position])
   claim identical(@items(), before.without(position))
+  claim if (old self).is_balanced() { @is_balanced() }
 
   var node = @root.take() else never
   if node.right.size == 0 and position == node.left.size {
@@ -126,6 +153,10 @@ pub fn Sequence.remove(edit self, position: Int) -> T {
 // Restores the balance after one side has gained or lost an item.
 fn rebalance<T: Owned>(edit node: Box<Node<T>>) {
   claim identical(items_under(node), items_under(old node))
+  claim if has_balanced_sides(old node)
+      and is_nearly_within_ratio((old node).left.size, (old node).right.size) {
+    has_balanced_sides(node) and is_within_ratio(node.left.size, node.right.size)
+  }
 
   if node.right.weight() > max_weight_ratio * node.left.weight() {
     edit heavy = node.right.root else never
@@ -183,4 +214,18 @@ fn Sequence.weight(self) -> Int { @size + 1 }
 
 spec fn items_under<T: Owned>(node: Box<Node<T>>) -> [T] {
   node.left.items() + [node.item] + node.right.items()
+}
+
+spec fn has_balanced_sides<T: Owned>(node: Box<Node<T>>) -> Bool {
+  node.left.is_balanced() and node.right.is_balanced()
+}
+
+// The 3 is written out, so that a change to `max_weight_ratio` can't loosen what's proved.
+spec fn is_within_ratio(left: Int, right: Int) -> Bool {
+  left + 1 <= 3 * (right + 1) and right + 1 <= 3 * (left + 1)
+}
+
+// The lighter side is at most one item short.
+spec fn is_nearly_within_ratio(left: Int, right: Int) -> Bool {
+  left + 1 <= 3 * (right + 2) and right + 1 <= 3 * (left + 2)
 }

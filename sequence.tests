@@ -1,7 +1,10 @@
-fn Sequence.is_balanced(self) -> Bool {
+fn Sequence.looks_balanced(self) -> Bool {
   node = @root else return true
   (left, right) = (node.left.size + 1, node.right.size + 1)
-  left <= 3 * right and right <= 3 * left and node.left.is_balanced() and node.right.is_balanced()
+  left <= 3 * right
+    and right <= 3 * left
+    and node.left.looks_balanced()
+    and node.right.looks_balanced()
 }
 
 // A step's number picks a position among those that are allowed.
@@ -23,7 +26,7 @@ test "it behaves like a List, and stays balanced" (steps: List<Step>) {
     }
 
     expect List.filled_by(sequence.size, position => sequence.at(position)) == model
-    expect sequence.is_balanced()
+    expect sequence.looks_balanced()
   }
 }
 
@@ -32,12 +35,12 @@ test "it stays balanced when every change is at the front, the middle or the bac
   var sequence = Sequence<Int>.new()
   for item in 0..300 {
     sequence.insert(sequence.size * inserts_at / 100, item)
-    expect sequence.is_balanced()
+    expect sequence.looks_balanced()
   }
 
   while sequence.size > 0 {
     _ = sequence.remove((sequence.size - 1) * removes_at / 100)
-    expect sequence.is_balanced()
+    expect sequence.looks_balanced()
   }
 }
 

@@ -63,6 +63,7 @@ pub type Standings<Member: Key + Copy + Owned, Score: Ordered + Copy + Owned> {
   claim is_best_first(@better, @order.items())
   claim lists_exactly(@order.items(), @marks)
   claim if @ties == :shared_without_gaps { are_levels_of(@better, @levels.items(), @order.items()) }
+  claim @order.is_balanced() and @levels.is_balanced()
   claim every entry in @order.items() {
     entry.mark.score == entry.mark.score and entry.mark.arrival < @next_arrival
   }
@@ -291,14 +292,21 @@ pub fn Standings.remove(edit self, member: Member) -> ignorable Score? {
 
   mark = try @marks.swap_remove(member)
   position = @better.position_for(mark, @order)
+
+  // The proof passes without the `prove` steps here and below, but only after a long search.
+  prove position < @order.size and identical(@order.items()[position], Entry { member, mark })
   proof if @ties == :shared_without_gaps {
     levels_after_removal(@better, @levels.items(), @order.items(), position)
   }
 
   _ = @order.remove(position)
+  prove lists_exactly(@order.items(), @marks)
   if @ties == :shared_without_gaps and not is_held_beside(@order, position, mark.score) {
     proof held_beside_or_nowhere(@better, @order.items(), position, mark)
-    _ = @levels.remove(@better.level_for(mark.score, @levels))
+    level = @better.level_for(mark.score, @levels)
+    prove level < @levels.size and @levels.items()[level] == mark.score
+    prove are_levels_of(@better, @levels.items().without(level), @order.items())
+    _ = @levels.remove(level)
   }
 
   mark.score
