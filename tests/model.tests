@@ -1,4 +1,5 @@
 // Compares the package with a slow model that's written from SPEC.md, and shares no code with it.
+import random
 import standings { Better, Keep, Report, Standing, Standings, Ties }
 
 // There are few members and scores, so that updates and ties are common.
@@ -114,6 +115,12 @@ fn expect_same_listings(board: Standings<Int, Int>, rows: [Standing<Int, Int>]) 
   }
 }
 
+fn expect_same(board: Standings<Int, Int>, model: Model) {
+  expect board.size() == model.scores.size
+  expect_same_listings(board, model.rows())
+  for member in 0..8 { expect_same_member(board, model, member) }
+}
+
 test "every query agrees with the model after every step" (
   keep: Keep,
   ties: Ties,
@@ -123,8 +130,51 @@ test "every query agrees with the model after every step" (
   var board = Standings<Int, Int>.new(keep, ties, better), model = Model { keep, ties, better }
   for step in steps {
     take_step(edit board, edit model, step)
-    expect board.size() == model.scores.size
-    expect_same_listings(board, model.rows())
-    for member in 0..8 { expect_same_member(board, model, member) }
+    expect_same(board, model)
+  }
+}
+
+fn rebuilt(board: Standings<Int, Int>) -> Standings<Int, Int> {
+  var fresh = Standings<Int, Int>.new(board.keep, board.ties, board.better)
+  for row in board.all() { fresh.submit(row.member, row.score) }
+  fresh
+}
+
+// The model isn't rebuilt, so it still knows the order in which every score was really reached.
+test "standings that are rebuilt from their listing go on as the old ones would" (
+  keep: Keep,
+  ties: Ties,
+  better: Better,
+  before: List<Step>,
+  after: List<Step>,
+) {
+  var board = Standings<Int, Int>.new(keep, ties, better), model = Model { keep, ties, better }
+  for step in before { take_step(edit board, edit model, step) }
+  board = rebuilt(board)
+  expect_same(board, model)
+  for step in after {
+    take_step(edit board, edit model, step)
+    expect_same(board, model)
+  }
+}
+
+// Generated histories are short and have few members, so their trees are shallow.
+test "a long contest that's rebuilt now and then agrees with the model, under every rule" {
+  (keep, ties, better) = (each(Keep.all), each(Ties.all), each(Better.all))
+  var board = Standings<Int, Int>.new(keep, ties, better), model = Model { keep, ties, better }
+  var rng = random.new(1)
+  for _ in 0..5 {
+    for _ in 0..80 {
+      (member, score) = (rng.below(60), rng.below(25))
+      if rng.below(5) == 0 {
+        expect board.remove(member) == model.remove(member)
+      } else {
+        expect board.submit_and_report(member, score) == model.submit_and_report(member, score)
+      }
+    }
+
+    expect board.all() == model.rows()
+    board = rebuilt(board)
+    expect board.all() == model.rows()
   }
 }
