@@ -62,7 +62,7 @@ A call takes logarithmic time, plus time for each row or member that it returns.
 
 ## What's proved
 - Each member is listed exactly once, in order of score and then of arrival.
-- A score counts exactly when the chosen rule says so. Submitting or removing changes nobody else's score or arrival. A score that's refused or doesn't count changes nothing.
+- A score counts exactly when the chosen rule says so. One that counts puts the member right below everyone else whose score is at least as good. Submitting or removing changes nobody else's score or arrival. A score that's refused or doesn't count changes nothing.
 - With gaps, a rank is one more than the number of members with better scores. Without gaps, it's one more than the number of different better scores. Under first-come, it's the member's place in the listing. In all three, one member has a better rank than another exactly when it's ahead.
 - A report names exactly the members that were passed or fallen behind, each once and in the listing's order.
 - A top list with ties never cuts a tied group apart, and only a tie makes it longer than was asked for.

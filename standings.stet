@@ -225,6 +225,9 @@ pub fn Standings.submit(edit self, member: Member, score: Score) -> ignorable Bo
   claim fails == (score != score)
   claim if succeeds { result == (old self).would_count(member, score) }
   claim if succeeds { @follows_submit(old self, member, score) } else { identical(self, old self) }
+  claim if succeeds {
+    identical(@listing(), (old self).listing_after(member, score))
+  }
 
   if score != score { fail Incomparable {} }
   if @score(member) is some(held) {
@@ -247,6 +250,10 @@ pub fn Standings.submit_and_report(edit self, member: Member, score: Score) -> R
     fails Incomparable {
   claim fails == (score != score)
   claim if succeeds { @follows_submit(old self, member, score) } else { identical(self, old self) }
+  claim if succeeds {
+    identical(@listing(), (old self).listing_after(member, score))
+  }
+
   claim if succeeds { result.counted == (old self).would_count(member, score) }
   claim if succeeds {
     result.old_rank == (old self).rank(member) and result.rank == @rank(member)
@@ -288,6 +295,7 @@ pub fn Standings.submit_and_report(edit self, member: Member, score: Score) -> R
 pub fn Standings.remove(edit self, member: Member) -> ignorable Score? {
   claim identical(result, (old self).score(member))
   claim not @has(member) and @differs_only_in(member, old self)
+  claim identical(@listing(), without_member((old self).listing(), member))
   claim @next_arrival == old @next_arrival
 
   mark = try @marks.swap_remove(member)
@@ -316,6 +324,7 @@ fn Standings.add(edit self, member: Member, score: Score) {
   require not @has(member) and score == score
   claim identical(@marks.get(member), some(Mark { score, arrival: old @next_arrival }))
   claim @differs_only_in(member, old self)
+  claim identical(@listing(), with_newcomer(@better, (old self).listing(), member, score))
 
   mark = Mark { score, arrival: @next_arrival }
   position = @better.position_for(mark, @order)
@@ -499,6 +508,35 @@ fn Better.level_for<Score: Ordered + Owned>(self, score: Score, levels: Sequence
 
 // Everyone, in the order they're listed.
 spec fn Standings.entries(self) -> [Entry<Member, Score>] { @order.items() }
+
+// What a user can see of the entries, which leaves out their arrival numbers.
+spec fn Standings.listing(self) -> [(Member, Score)] {
+  @entries().map(entry => (entry.member, entry.mark.score))
+}
+
+spec fn without_member<Member: Key, Score>(
+  listing: [(Member, Score)],
+  member: Member,
+) -> [(Member, Score)] {
+  position = listing.find_where(((who, _)) => who == member) else return listing
+  listing.without(position)
+}
+
+// A newcomer goes right below everyone whose score is at least as good.
+spec fn with_newcomer<Member, Score: Ordered>(
+  better: Better,
+  listing: [(Member, Score)],
+  member: Member,
+  score: Score,
+) -> [(Member, Score)] {
+  position = listing.count(((_, held)) => not beats(better, score, held))
+  listing[..position] + [(member, score)] + listing[position..]
+}
+
+spec fn Standings.listing_after(self, member: Member, score: Score) -> [(Member, Score)] {
+  if not @would_count(member, score) { return @listing() }
+  with_newcomer(@better, without_member(@listing(), member), member, score)
+}
 
 spec fn beats<Score: Ordered>(better: Better, score: Score, other: Score) -> Bool {
   if better == :higher { score > other } else { score < other }
