@@ -15,6 +15,7 @@ SPEC.md leaves these open. Each has the answer that the package gives today.
 6. A band of scores has everyone within it and nobody else, and my neighborhood has the members right next to me.
 7. A score that can't be compared, such as NaN, is refused and changes nothing.
 8. A call takes logarithmic time, plus time for each row or member that it returns.
+9. Standings that are rebuilt from `all()` with the same rules go on exactly as the old ones would.
 
 ## Other rules
 - Under first-come ranking, equal scores still count as a tied group for a top list with ties.

@@ -51,7 +51,7 @@ demo/main.stet is a longer example, which `stet run demo/main.stet` builds and r
 | `top_with_ties(count)` | Those, and everyone else with the last one's score. |
 | `page(offset, count)`, `all()` | A stretch of the listing, or all of it. |
 
-- The listings return `Standing { rank, member, score }` rows, best first. Equal scores are in the order they were reached. To save standings, keep `all()`, and submit those rows in order to get them back.
+- The listings return `Standing { rank, member, score }` rows, best first. Equal scores are in the order they were reached. To save standings, keep `all()`, and submit those rows in order to new standings with the same rules.
 - A count or an offset can be any Int from 0 up, so `top(Int.max_value())` lists everyone. A negative one is a mistake in the caller, and panics.
 - `remove`, `rank`, `score` and `around` return none for someone who isn't a member.
 - A score or a bound that isn't equal to itself, such as NaN, fails with `Incomparable`.
@@ -67,6 +67,7 @@ A call takes logarithmic time, plus time for each row or member that it returns.
 - A report names exactly the members that were passed or fallen behind, each once and in the listing's order.
 - A top list with ties never cuts a tied group apart, and only a tie makes it longer than was asked for.
 - A band has everyone within it and nobody else. A neighborhood, a page and a top list are the right stretch of the listing. Every row has its true rank.
+- Submitting the rows of `all()` to new standings with the same rules gives the same `all()`, ranks included. The two still list the same rows after any further updates and removals that both are given.
 - The trees beneath the standings stay balanced, and a balanced tree of n items is at most 2.41 log2(n + 1) deep. That a call only walks down them a few times is tested, and not proved.
 - No index, lookup or sum goes wrong, however large a count you pass. The counts of members and of updates are checked at run time, against limits of 2^56 and 2^63, and so is that a count you pass isn't negative.
 
@@ -74,7 +75,7 @@ The proofs are checked for Text members with Int or F64 scores, and for Int memb
 
 ## What's only tested
 - That each call's work is logarithmic, plus its rows. test/growth.py counts it on 500 and on 32,000 members, with and without a huge tie, and test/million.stet has loose limits on the real time.
-- That submitting `all()` rebuilds the same standings.
+- That rebuilt standings also give the old ones' reports, and their answers to the other queries.
 - That a program which adds the package releases and runs, both with the example above and with Decimal, record, Duration, list, tuple and Text scores (test/users.sh).
 
 Every call is also compared with a slow model on generated histories (tests/model.tests).

@@ -1,11 +1,75 @@
 // This file is only here for the proofs, and the package's users can't import it. A generic
 // function is proved for the types that it's called with, so this calls each one with several.
-import ./standings { Standings }
+import ./standings { Standings, like_standings_list_alike, like_standings_update_alike }
 
 // This covers the modules that are imported here. If it were in standings.stet, or if that had a
 // `proved require`, each user's build would have to repeat the proofs for its own type of score,
 // and for some, such as a list of floats, it can't.
 must only panic explicitly
+
+type Change<Member, Score> = submit(Member, Score) | report(Member, Score) | remove(Member)
+
+// Standings that are rebuilt from `all()` list the same rows as the old ones, and still do after
+// both have been given any further changes.
+fn rebuilding_loses_nothing<Member: Key + Copy + Owned, Score: Ordered + Copy + Owned>(
+  edit board: Standings<Member, Score>,
+  changes: [Change<Member, Score>],
+) -> Standings<Member, Score> {
+  claim succeeds and identical(result.all(), board.all())
+
+  var twin = rebuilt(board)
+  for change in changes {
+    invariant board.is_like(twin)
+
+    change_both(edit board, edit twin, change)
+  }
+
+  proof like_standings_list_alike(board, twin)
+  twin
+}
+
+// This is README.md's way to get saved standings back.
+fn rebuilt<Member: Key + Copy + Owned, Score: Ordered + Copy + Owned>(
+  board: Standings<Member, Score>,
+) -> Standings<Member, Score> {
+  claim succeeds and board.is_like(result)
+
+  var twin = Standings<Member, Score>.new(board.keep, board.ties, board.better)
+  for done, row in board.all() {
+    invariant twin.keep == board.keep and twin.ties == board.ties and twin.better == board.better
+    invariant identical(twin.listing(), board.listing()[..done])
+
+    twin.submit(row.member, row.score)
+  }
+
+  twin
+}
+
+// A score that's refused is skipped.
+fn change_both<Member: Key + Copy + Owned, Score: Ordered + Copy + Owned>(
+  edit board: Standings<Member, Score>,
+  edit twin: Standings<Member, Score>,
+  change: Change<Member, Score>,
+) {
+  claim if (old board).is_like(old twin) { board.is_like(twin) }
+
+  match change {
+    :submit(member, score) => {
+      proof if board.is_like(twin) { like_standings_update_alike(board, twin, member, score) }
+      _ = board.submit(member, score) catch _ { false }
+      _ = twin.submit(member, score) catch _ { false }
+    }
+    :report(member, score) => {
+      proof if board.is_like(twin) { like_standings_update_alike(board, twin, member, score) }
+      _ = board.submit_and_report(member, score).counted catch _ { false }
+      _ = twin.submit_and_report(member, score).counted catch _ { false }
+    }
+    :remove(member) => {
+      board.remove(member)
+      twin.remove(member)
+    }
+  }
+}
 
 fn call_everything<Member: Key + Copy + Owned, Score: Ordered + Copy + Owned>(
   member: Member,
@@ -18,6 +82,7 @@ fn call_everything<Member: Key + Copy + Owned, Score: Ordered + Copy + Owned>(
   _ = (board.around(member, 3, 3), board.between(score, score))
   _ = board.submit_and_report(member, score)
   board.remove(member)
+  _ = rebuilding_loses_nothing(edit board, [:submit(member, score)])
 }
 
 pub fn with_whole_numbers(member: Text, score: Int) { call_everything(member, score) }

@@ -510,8 +510,16 @@ fn Better.level_for<Score: Ordered + Owned>(self, score: Score, levels: Sequence
 spec fn Standings.entries(self) -> [Entry<Member, Score>] { @order.items() }
 
 // What a user can see of the entries, which leaves out their arrival numbers.
-spec fn Standings.listing(self) -> [(Member, Score)] {
+internal spec fn Standings.listing(self) -> [(Member, Score)] {
   @entries().map(entry => (entry.member, entry.mark.score))
+}
+
+// The two have the same rules and the same listing, though their histories may differ.
+internal spec fn Standings.is_like(self, other: Standings<Member, Score>) -> Bool {
+  @keep == other.keep
+    and @ties == other.ties
+    and @better == other.better
+    and identical(@listing(), other.listing())
 }
 
 spec fn without_member<Member: Key, Score>(

@@ -111,3 +111,60 @@ proof fn levels_after_removal<Member, Score: Ordered>(
     }
   }
 }
+
+// Each rank follows from the one above it, so like standings have the same ranks all the way down.
+proof fn ranks_agree_at<Member: Key + Copy + Owned, Score: Ordered + Copy + Owned>(
+  board: Standings<Member, Score>,
+  twin: Standings<Member, Score>,
+  position: Int,
+) {
+  require board.is_like(twin) and 0 <= position < board.size()
+  claim board.true_rank(board.entries()[position].mark)
+    == twin.true_rank(twin.entries()[position].mark)
+
+  prove identical(board.listing()[position], twin.listing()[position])
+
+  if position > 0 {
+    ranks_agree_at(board, twin, position - 1)
+    prove identical(board.listing()[position - 1], twin.listing()[position - 1])
+    rank_follows_from_above(
+      board,
+      position,
+      board.entries()[position - 1].mark,
+      board.entries()[position].mark,
+    )
+    rank_follows_from_above(
+      twin,
+      position,
+      twin.entries()[position - 1].mark,
+      twin.entries()[position].mark,
+    )
+  }
+}
+
+internal proof fn like_standings_list_alike<Member: Key + Copy + Owned, Score: Ordered + Copy + Owned>(
+  board: Standings<Member, Score>,
+  twin: Standings<Member, Score>,
+) {
+  require board.is_like(twin)
+  claim identical(board.all(), twin.all())
+
+  prove every i in 0..board.size() {
+    board.true_rank(board.entries()[i].mark) == twin.true_rank(twin.entries()[i].mark)
+  } by {
+    ranks_agree_at(board, twin, i)
+  }
+}
+
+internal proof fn like_standings_update_alike<Member: Key + Copy + Owned, Score: Ordered + Copy + Owned>(
+  board: Standings<Member, Score>,
+  twin: Standings<Member, Score>,
+  member: Member,
+  score: Score,
+) {
+  require board.is_like(twin)
+  claim identical(board.listing_after(member, score), twin.listing_after(member, score))
+
+  prove every i in 0..board.size() { identical(board.listing()[i], twin.listing()[i]) }
+  prove identical(board.score(member), twin.score(member))
+}
