@@ -19,6 +19,7 @@ fn rebuilding_loses_nothing<Member: Key + Copy + Owned, Score: Ordered + Copy + 
 
   var twin = rebuilt(board)
   for change in changes {
+    // Their arrival numbers differ, but no change depends on those.
     invariant board.is_like(twin)
 
     change_both(edit board, edit twin, change)

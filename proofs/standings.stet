@@ -68,28 +68,6 @@ proof fn ranks_follow_order<Member: Key + Copy + Owned, Score: Ordered + Copy + 
   } else {
     board.true_rank(mark) >= board.true_rank(other)
   }
-
-  better = board.better
-  if board.ties == :shared_without_gaps {
-    counts_compare(
-      board.levels.items(),
-      level => beats(better, level, mark.score),
-      level => beats(better, level, other.score),
-    )
-  }
-}
-
-proof fn counts_compare<T: Exact>(items: [T], first: fn(T) -> Bool, second: fn(T) -> Bool) {
-  claim if items.all(item => first(item) or not second(item)) {
-    items.count(first) >= items.count(second)
-  }
-
-  claim if items.all(item => second(item) or not first(item)) {
-    items.count(first) + Int(items.any(item => second(item) and not first(item)))
-      <= items.count(second)
-  }
-
-  if items.size > 0 { counts_compare(items[..items.size - 1], first, second) }
 }
 
 // An entry's level stays if someone else holds that score, and otherwise goes with it.
@@ -126,7 +104,6 @@ proof fn ranks_agree_at<Member: Key + Copy + Owned, Score: Ordered + Copy + Owne
 
   if position > 0 {
     ranks_agree_at(board, twin, position - 1)
-    prove identical(board.listing()[position - 1], twin.listing()[position - 1])
     rank_follows_from_above(
       board,
       position,
@@ -165,6 +142,5 @@ internal proof fn like_standings_update_alike<Member: Key + Copy + Owned, Score:
   require board.is_like(twin)
   claim identical(board.listing_after(member, score), twin.listing_after(member, score))
 
-  prove every i in 0..board.size() { identical(board.listing()[i], twin.listing()[i]) }
   prove identical(board.score(member), twin.score(member))
 }
