@@ -69,9 +69,9 @@ A call takes logarithmic time, plus time for each row or member that it returns.
 - A band has everyone within it and nobody else. A neighborhood, a page and a top list are the right stretch of the listing. Every row has its true rank.
 - Submitting the rows of `all()` to new standings with the same rules gives the same `all()`, ranks included. The two still list the same rows after any further updates and removals that both are given.
 - The trees beneath the standings stay balanced, and a balanced tree of n items is at most 2.41 log2(n + 1) deep. That a call only walks down them a few times is tested, and not proved.
-- No index, lookup or sum goes wrong, however large a count you pass. The counts of members and of updates are checked at run time, against limits of 2^56 and 2^63, and so is that a count you pass isn't negative.
+- No index, lookup or sum goes wrong, however large a count you pass. The counts of members and of updates are checked at run time, against limits of 2^56 and 2^63, and so are the stack's depth and that a count you pass isn't negative.
 
-The proofs are checked for Text members with Int or F64 scores, and for Int members with Text or `(Int, Int)` scores (proved.stet). Other types run the same code.
+The proofs are checked for Text members with Int or F64 scores, and for Int members with Text or `(Int, Int)` scores (proved.stet). The bound on depth is checked for a tree of Ints, and a tree's shape doesn't depend on its items. Other types run the same code, but aren't proved.
 
 ## What's only tested
 - That each call's work is logarithmic, plus its rows. test/growth.py counts it on 500 and on 32,000 members, with and without a huge tie, and test/million.stet has loose limits on the real time.

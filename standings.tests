@@ -51,6 +51,21 @@ test "NaN is refused inside a larger score too" {
   expect board.submit("ann", (1, nan)) fails Incomparable {}
 }
 
+// No proof covers lists of floats.
+test "in a list of floats, NaN is refused and the two zeros tie" {
+  var board = Standings<Int, List<F64>>.new(:latest, :shared_without_gaps)
+  expect board.submit(0, [1.0, nan]) fails Incomparable {}
+  board.submit(1, [0.0, 1.0])
+  board.submit(2, [-0.0, 1.0])
+  board.submit(3, [-0.0, 2.0])
+  expect board.all().map(row => (row.rank, row.member)) == [(1, 3), (2, 1), (2, 2)]
+}
+
+test "by default, higher is better and ties share a rank with gaps" {
+  board = Standings<Text, Int>.new(:latest)
+  expect board.ties == :shared_with_gaps and board.better == :higher
+}
+
 expect ranks(contest(:shared_with_gaps)) == [1, 2, 2, 4]
 expect ranks(contest(:shared_without_gaps)) == [1, 2, 2, 3]
 expect ranks(contest(:first_come)) == [1, 2, 3, 4]
