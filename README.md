@@ -58,7 +58,7 @@ demo/main.stet is a longer example, which `stet run demo/main.stet` builds and r
 - `passed` has those the member now outranks and didn't before, and `fell_behind` those who now outrank it and didn't before. So under shared ranks, drawing level passes nobody. A newcomer passes everyone below it, and falls behind nobody.
 
 ## Speed
-A call takes logarithmic time, plus time for each row or member that it returns. That's on average for adding a member, since a hash table has to grow now and then. With a million Int members and scores, we measured under 2 µs for a rank, 4 to 7 µs for an update, and a peak of 200 MB for the whole benchmark, test/million.stet. A report can name nearly everyone, so load large standings with `submit`.
+A call takes logarithmic time, plus time for each row or member that it returns. That's on average for adding a member, since a hash table has to grow now and then. With a million Int members and scores, we measured about 2 µs for a rank, 4 to 7 µs for an update, and a peak of 200 MB for the whole benchmark, test/million.stet. A report can name nearly everyone, so load large standings with `submit`.
 
 ## What's proved
 - Each member is listed exactly once, in order of score and then of arrival.
