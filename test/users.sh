@@ -1,7 +1,7 @@
 #!/bin/sh
-# Adds the package to a new program, as README.md says to, and releases and runs two versions of
+# Adds the package to a new program, as README.md says to, and releases and runs three versions of
 # that program. A release can be refused over a user's own score type when every test and proof
-# here passes, so the second one is written below, where the package's own checks don't see it.
+# here passes, so the last two are written below, where the package's own checks don't see them.
 set -eu
 
 package=$PWD
@@ -83,3 +83,24 @@ END
 for name in Decimal record Duration list 'list of floats' tuple Text; do
   echo "$name: bca true true 1d2b2c3a 1d2b 1d2b2c 2c 2c3a 2b2c3a"
 done | expect_output
+
+cat > src/main.stet << 'END'
+import acme/standings { Standings }
+
+// A claim that relies on the package has its proofs repeated, for this program's types.
+fn podium<Score: Ordered + Copy + Owned>(scores: [Score]) -> List<Int> {
+  claim if succeeds { result.size <= 3 }
+
+  var board = Standings<Int, Score>.new(:best)
+  for member, score in scores { board.submit(member, score) }
+  board.top(3).map(row => row.member)
+}
+
+fn main() {
+  medals = podium<[Int; 3]>([[0, 9, 9], [1, 0, 0], [1, 0, 2], [0, 0, 1]])
+  jumps = podium<List<F32>>([[8.5], [8.5, 7.0], [7.5, 7.5], [9.0]])
+  Console.print("{medals} {jumps}")
+}
+END
+
+echo '[2, 1, 0] [3, 1, 0]' | expect_output
