@@ -93,3 +93,9 @@ pub fn with_floats(member: Text, score: F64) { call_everything(member, score) }
 pub fn with_pairs(member: Int, score: (Int, Int)) { call_everything(member, score) }
 
 pub fn with_texts(member: Int, score: Text) { call_everything(member, score) }
+
+// A user who relies on a claim repeats the proofs for their own type of score. These two are
+// compared item by item, so they only pass if the proofs go by the laws of an order.
+pub fn with_arrays(member: Int, score: [Int; 3]) { call_everything(member, score) }
+
+pub fn with_lists_of_floats(member: Int, score: List<F64>) { call_everything(member, score) }
