@@ -71,11 +71,11 @@ A call takes logarithmic time, plus time for each row or member that it returns.
 - The trees beneath the standings stay balanced, and a balanced tree of n items is at most 2.41 log2(n + 1) deep. That a call only walks down them a few times is tested, and not proved.
 - No index, lookup or sum goes wrong, however large a count you pass. The counts of members and of updates are checked at run time, against limits of 2^56 and 2^63, and so are the stack's depth and that a count you pass isn't negative.
 
-The proofs are checked for Text members with Int or F64 scores, and for Int members with Text or `(Int, Int)` scores (proved.stet). The bound on depth is checked for a tree of Ints, and a tree's shape doesn't depend on its items. Other types run the same code, but aren't proved.
+The proofs are checked for Text members with Int or F64 scores, and for Int members with Text, `(Int, Int)`, `[Int; 3]` or `List<F64>` scores (proved.stet). The bound on depth is checked for a tree of Ints, and a tree's shape doesn't depend on its items. Other types run the same code, but aren't proved here. If a claim of your own relies on the package, your release repeats the proofs that it needs for your types.
 
 ## What's only tested
 - That each call's work is logarithmic, plus its rows. test/growth.py counts it on 500 and on 32,000 members, with and without a huge tie, and test/million.stet has loose limits on the real time.
 - That rebuilt standings also give the old ones' reports, and their answers to the other queries.
-- That a program which adds the package releases and runs, both with the example above and with Decimal, record, Duration, list, tuple and Text scores (test/users.sh).
+- That a program which adds the package releases and runs, both with the example above and with Decimal, record, Duration, list, tuple and Text scores, and when it has a claim that relies on the package (test/users.sh).
 
 Every call is also compared with a slow model on generated histories (tests/model.tests).

@@ -1,10 +1,12 @@
 // This file is only here for the proofs, and the package's users can't import it. A generic
 // function is proved for the types that it's called with, so this calls each one with several.
-import ./standings { Standings, like_standings_list_alike, like_standings_update_alike }
+import ./standings {
+  Standings, like_standings_list_alike, like_standings_update_alike, next_row_goes_last,
+}
 
 // This covers the modules that are imported here. If it were in standings.stet, or if that had a
 // `proved require`, each user's build would have to repeat the proofs for its own type of score,
-// and for some, such as a list of floats, it can't.
+// which is slow, and may not succeed for a type that we haven't tried.
 must only panic explicitly
 
 type Change<Member, Score> = submit(Member, Score) | report(Member, Score) | remove(Member)
@@ -40,6 +42,7 @@ fn rebuilt<Member: Key + Copy + Owned, Score: Ordered + Copy + Owned>(
     invariant twin.keep == board.keep and twin.ties == board.ties and twin.better == board.better
     invariant identical(twin.listing(), board.listing()[..done])
 
+    proof next_row_goes_last(board, twin, done, row.member, row.score)
     twin.submit(row.member, row.score)
   }
 

@@ -211,6 +211,7 @@ pub fn Standings.between(self, low: Score, high: Score) -> List<Standing<Member,
   }
 
   if low != low or high != high { fail Incomparable {} }
+  proof band_lies_between_bounds(@better, @entries(), low, high)
   if high < low { return [] }
   match @better {
     :higher => @rows(@count_better(high), @count_as_good(low))
@@ -328,9 +329,12 @@ fn Standings.add(edit self, member: Member, score: Score) {
 
   mark = Mark { score, arrival: @next_arrival }
   position = @better.position_for(mark, @order)
+  prove splits_at(@listing(), position, ((_, held)) => not beats(@better, score, held))
   if @ties == :shared_without_gaps and not is_held_beside(@order, position, score) {
     proof held_beside_or_nowhere(@better, @order.items(), position, mark)
-    @levels.insert(@better.level_for(score, @levels), score)
+    level = @better.level_for(score, @levels)
+    proof levels_after_arrival(@better, @levels.items(), level, score)
+    @levels.insert(level, score)
   }
 
   @order.insert(position, Entry { member, mark })
@@ -466,6 +470,8 @@ fn is_held_beside<Member: Owned, Score: Ordered + Owned>(
 }
 
 fn Better.prefers<Score: Ordered>(self, score: Score, other: Score) -> Bool {
+  claim result == beats(self, score, other)
+
   match self {
     :higher => other < score
     :lower => score < other
@@ -546,7 +552,11 @@ spec fn Standings.listing_after(self, member: Member, score: Score) -> [(Member,
   with_newcomer(@better, without_member(@listing(), member), member, score)
 }
 
+// The proofs go by this function's laws, in proofs/standings.stet. If they looked inside it, they'd
+// get lost in how an array or a list is compared.
 spec fn beats<Score: Ordered>(better: Better, score: Score, other: Score) -> Bool {
+  opaque
+
   if better == :higher { score > other } else { score < other }
 }
 

@@ -51,7 +51,6 @@ test "NaN is refused inside a larger score too" {
   expect board.submit("ann", (1, nan)) fails Incomparable {}
 }
 
-// No proof covers lists of floats.
 test "in a list of floats, NaN is refused and the two zeros tie" {
   var board = Standings<Int, List<F64>>.new(:latest, :shared_without_gaps)
   expect board.submit(0, [1.0, nan]) fails Incomparable {}

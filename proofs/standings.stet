@@ -1,6 +1,52 @@
 // Lemmas that help the prover. The claims that they support are in standings.stet.
 part of standings
 
+// This and the next are the laws of an order. The prover applies them wherever it meets `beats`.
+proof fn beating_is_one_way<Score: Ordered>(better: Better, a: Score, b: Score) {
+  about beats(better, a, b)
+  claim if beats(better, a, b) { not beats(better, b, a) and a != b and b != a }
+  claim if a == a and b == b { beats(better, a, b) or beats(better, b, a) or a == b }
+
+  unfold beats(better, a, b)
+  unfold beats(better, b, a)
+}
+
+proof fn beating_carries_over<Score: Ordered>(better: Better, a: Score, b: Score, c: Score) {
+  about beats(better, a, b), beats(better, b, c)
+  about beats(better, a, b), beats(better, a, c)
+  about beats(better, a, c), beats(better, b, c)
+  claim if beats(better, a, b) and beats(better, b, c) { beats(better, a, c) }
+  claim if b == b and beats(better, a, c) { beats(better, a, b) or beats(better, b, c) }
+
+  unfold beats(better, a, b)
+  unfold beats(better, b, c)
+  unfold beats(better, a, c)
+}
+
+// A band is given in terms of `<=`, and this puts it in terms of `beats`.
+proof fn band_lies_between_bounds<Member, Score: Ordered>(
+  better: Better,
+  entries: [Entry<Member, Score>],
+  low: Score,
+  high: Score,
+) {
+  require low == low and high == high
+  require every entry in entries { entry.mark.score == entry.mark.score }
+
+  spec best = if better == :higher { high } else { low }
+  spec worst = if better == :higher { low } else { high }
+  claim (high < low) == beats(better, worst, best)
+  claim every entry in entries {
+    (low <= entry.mark.score <= high)
+      == (not beats(better, entry.mark.score, best) and not beats(better, worst, entry.mark.score))
+  } by {
+    unfold beats(better, entry.mark.score, best)
+    unfold beats(better, worst, entry.mark.score)
+  }
+
+  unfold beats(better, worst, best)
+}
+
 proof fn held_beside_or_nowhere<Member, Score: Ordered>(
   better: Better,
   entries: [Entry<Member, Score>],
@@ -68,6 +114,55 @@ proof fn ranks_follow_order<Member: Key + Copy + Owned, Score: Ordered + Copy + 
   } else {
     board.true_rank(mark) >= board.true_rank(other)
   }
+
+  better = board.better
+  if board.ties == :shared_without_gaps {
+    counts_compare(
+      board.levels.items(),
+      level => beats(better, level, mark.score),
+      level => beats(better, level, other.score),
+    )
+  } else if board.ties == :shared_with_gaps {
+    counts_compare(
+      board.entries(),
+      entry => beats(better, entry.mark.score, mark.score),
+      entry => beats(better, entry.mark.score, other.score),
+    )
+  } else {
+    counts_compare(
+      board.entries(),
+      entry => is_listed_above(better, entry.mark, mark),
+      entry => is_listed_above(better, entry.mark, other),
+    )
+  }
+}
+
+proof fn counts_compare<T: Exact>(items: [T], first: fn(T) -> Bool, second: fn(T) -> Bool) {
+  claim if items.all(item => first(item) or not second(item)) {
+    items.count(first) >= items.count(second)
+  }
+
+  claim if items.all(item => second(item) or not first(item)) {
+    items.count(first) + Int(items.any(item => second(item) and not first(item)))
+      <= items.count(second)
+  }
+
+  if items.size > 0 { counts_compare(items[..items.size - 1], first, second) }
+}
+
+// A score that nobody held gets a level of its own.
+proof fn levels_after_arrival<Score: Ordered>(
+  better: Better,
+  levels: [Score],
+  at: Int,
+  score: Score,
+) {
+  require is_falling(better, levels) and score == score
+  require splits_at(levels, at, level => beats(better, level, score))
+  require every level in levels { level == level and level != score }
+  claim is_falling(better, levels[..at] + [score] + levels[at..])
+
+  prove every i in at..levels.size { beats(better, score, levels[i]) }
 }
 
 // An entry's level stays if someone else holds that score, and otherwise goes with it.
@@ -87,6 +182,20 @@ proof fn levels_after_removal<Member, Score: Ordered>(
     every at, level in levels {
       if level == score { are_levels_of(better, levels.without(at), rest) }
     }
+  }
+}
+
+proof fn first_rank_is_one<Member: Key + Copy + Owned, Score: Ordered + Copy + Owned>(
+  board: Standings<Member, Score>,
+) {
+  require board.size() > 0
+  claim board.true_rank(board.entries()[0].mark) == 1
+
+  mark = board.entries()[0].mark
+  prove splits_at(board.entries(), 0, other => beats(board.better, other.mark.score, mark.score))
+  prove splits_at(board.entries(), 0, other => is_listed_above(board.better, other.mark, mark))
+  if board.ties == :shared_without_gaps {
+    prove splits_at(board.levels.items(), 0, level => beats(board.better, level, mark.score))
   }
 }
 
@@ -116,6 +225,9 @@ proof fn ranks_agree_at<Member: Key + Copy + Owned, Score: Ordered + Copy + Owne
       twin.entries()[position - 1].mark,
       twin.entries()[position].mark,
     )
+  } else {
+    first_rank_is_one(board)
+    first_rank_is_one(twin)
   }
 }
 
@@ -143,4 +255,24 @@ internal proof fn like_standings_update_alike<Member: Key + Copy + Owned, Score:
   claim identical(board.listing_after(member, score), twin.listing_after(member, score))
 
   prove identical(board.score(member), twin.score(member))
+}
+
+// Submitting a listing's next row to a copy of the rows above it puts that row at the end.
+internal proof fn next_row_goes_last<Member: Key + Copy + Owned, Score: Ordered + Copy + Owned>(
+  board: Standings<Member, Score>,
+  twin: Standings<Member, Score>,
+  done: Int,
+  member: Member,
+  score: Score,
+) {
+  require 0 <= done < board.size() and twin.better == board.better
+  require identical(twin.listing(), board.listing()[..done])
+  require identical(board.listing()[done], (member, score))
+  claim identical(twin.listing_after(member, score), board.listing()[..done + 1])
+
+  prove every i in 0..done { identical(twin.listing()[i], board.listing()[i]) }
+  prove every i in 0..done { twin.listing()[i].0 != member }
+  prove not twin.has(member)
+  prove identical(without_member(twin.listing(), member), twin.listing())
+  prove splits_at(twin.listing(), done, ((_, held)) => not beats(board.better, score, held))
 }

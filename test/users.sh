@@ -84,6 +84,12 @@ for name in Decimal record Duration list 'list of floats' tuple Text; do
   echo "$name: bca true true 1d2b2c3a 1d2b 1d2b2c 2c 2c3a 2b2c3a"
 done | expect_output
 
+# A release that had repeated the package's proofs would have saved the longest of them.
+if [ -e proofs/found ]; then
+  echo "a program with no claims of its own had to repeat the package's proofs" >&2
+  exit 1
+fi
+
 cat > src/main.stet << 'END'
 import acme/standings { Standings }
 
