@@ -6,9 +6,6 @@ proof fn beating_is_one_way<Score: Ordered>(better: Better, a: Score, b: Score) 
   about beats(better, a, b)
   claim if beats(better, a, b) { not beats(better, b, a) and a != b and b != a }
   claim if a == a and b == b { beats(better, a, b) or beats(better, b, a) or a == b }
-
-  unfold beats(better, a, b)
-  unfold beats(better, b, a)
 }
 
 proof fn beating_carries_over<Score: Ordered>(better: Better, a: Score, b: Score, c: Score) {
@@ -17,10 +14,6 @@ proof fn beating_carries_over<Score: Ordered>(better: Better, a: Score, b: Score
   about beats(better, a, c), beats(better, b, c)
   claim if beats(better, a, b) and beats(better, b, c) { beats(better, a, c) }
   claim if b == b and beats(better, a, c) { beats(better, a, b) or beats(better, b, c) }
-
-  unfold beats(better, a, b)
-  unfold beats(better, b, c)
-  unfold beats(better, a, c)
 }
 
 // A band is given in terms of `<=`, and this puts it in terms of `beats`.
@@ -39,12 +32,7 @@ proof fn band_lies_between_bounds<Member, Score: Ordered>(
   claim every entry in entries {
     (low <= entry.mark.score <= high)
       == (not beats(better, entry.mark.score, best) and not beats(better, worst, entry.mark.score))
-  } by {
-    unfold beats(better, entry.mark.score, best)
-    unfold beats(better, worst, entry.mark.score)
   }
-
-  unfold beats(better, worst, best)
 }
 
 proof fn held_beside_or_nowhere<Member, Score: Ordered>(
@@ -116,6 +104,9 @@ proof fn ranks_follow_order<Member: Key + Copy + Owned, Score: Ordered + Copy + 
   }
 
   better = board.better
+
+  // Under each rule, a rank counts what's ahead. The last two cases pass without the lemma, but
+  // only after a long search, which a user's release would have to repeat.
   if board.ties == :shared_without_gaps {
     counts_compare(
       board.levels.items(),
@@ -161,8 +152,6 @@ proof fn levels_after_arrival<Score: Ordered>(
   require splits_at(levels, at, level => beats(better, level, score))
   require every level in levels { level == level and level != score }
   claim is_falling(better, levels[..at] + [score] + levels[at..])
-
-  prove every i in at..levels.size { beats(better, score, levels[i]) }
 }
 
 // An entry's level stays if someone else holds that score, and otherwise goes with it.
@@ -192,6 +181,8 @@ proof fn first_rank_is_one<Member: Key + Copy + Owned, Score: Ordered + Copy + O
   claim board.true_rank(board.entries()[0].mark) == 1
 
   mark = board.entries()[0].mark
+
+  // No score beats the first one's.
   prove splits_at(board.entries(), 0, other => beats(board.better, other.mark.score, mark.score))
   prove splits_at(board.entries(), 0, other => is_listed_above(board.better, other.mark, mark))
   if board.ties == :shared_without_gaps {
@@ -226,6 +217,7 @@ proof fn ranks_agree_at<Member: Key + Copy + Owned, Score: Ordered + Copy + Owne
       twin.entries()[position].mark,
     )
   } else {
+    // Both start from 1.
     first_rank_is_one(board)
     first_rank_is_one(twin)
   }
@@ -270,9 +262,6 @@ internal proof fn next_row_goes_last<Member: Key + Copy + Owned, Score: Ordered 
   require identical(board.listing()[done], (member, score))
   claim identical(twin.listing_after(member, score), board.listing()[..done + 1])
 
-  prove every i in 0..done { identical(twin.listing()[i], board.listing()[i]) }
   prove every i in 0..done { twin.listing()[i].0 != member }
-  prove not twin.has(member)
-  prove identical(without_member(twin.listing(), member), twin.listing())
   prove splits_at(twin.listing(), done, ((_, held)) => not beats(board.better, score, held))
 }
