@@ -2,9 +2,11 @@
 
 ## Open questions
 SPEC.md leaves these open. Each has the answer that the package gives today.
-- **Does sharing a rank count as passing?** No. A member passes those it is now ahead of and wasn't before, and falls behind those it is now behind and wasn't before. So drawing level passes nobody, and pulling out of a tie does.
+- **Does sharing a rank count as passing?** No. A member passes those it is now ahead of and wasn't before, and falls behind those it is now behind and wasn't before. So drawing level passes nobody, and pulling out of a tie does. A leader that drops into a tie therefore reports nobody, though the runner-up becomes joint first.
 - **Whom does a newcomer pass?** It starts below last place, so it passes everyone it lands ahead of, and falls behind nobody.
 - **Who "got there first"?** Whoever has held the score the longest, by the order of the calls. Repeating a score keeps a member's place. Leaving a score and coming back to it doesn't.
+- **What is a band whose low end is above its high end?** It's empty, even when lower scores are better. So bounds given the wrong way round find nobody, with no warning. They could be refused or swapped instead.
+- **Is "any ordered type" wider than Stet's `Ordered`?** No. A type that only has a `compare` method, such as `big.Nat`, is refused when the program is compiled. To accept one, the standings would have to take a function that compares.
 
 ## Rules that must always hold
 1. I'm listed once, with the score that counts: my latest or my best, as was chosen. Nobody else's update changes it.
@@ -20,6 +22,5 @@ SPEC.md leaves these open. Each has the answer that the package gives today.
 ## Other rules
 - Under first-come ranking, equal scores still count as a tied group for a top list with ties.
 - A top list counts members and not ranks, so without gaps the top 3 with ties may not reach rank 3.
-- A band whose low end is above its high end is empty.
 - A member that's removed and comes back starts afresh, even when the best score counts.
 - 0.0 and -0.0 tie, and the infinities are ordinary scores.

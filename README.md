@@ -25,7 +25,7 @@ fn main() {
 demo/main.stet is a longer example, which `stet run demo/main.stet` builds and runs.
 
 ## Choosing the rules
-`Standings<Member, Score>.new(keep, ties, better)` makes empty standings. A member is anything that can be a Map's key. A score is of any ordered type, such as a number, a Decimal, a Duration, or a tuple whose later parts break ties. Both have to own their data, so use Text and not Str.
+`Standings<Member, Score>.new(keep, ties, better)` makes empty standings. A member is anything that can be a Map's key. A score is of any ordered type, such as a number, a Decimal, a Duration, or a tuple whose later parts break ties. It has to work with `<`, which `big.Nat` doesn't. Both have to own their data, so use Text and not Str.
 
 | Choice | Value | Meaning |
 |-|-|-|
@@ -71,7 +71,7 @@ A call takes logarithmic time, plus time for each row or member that it returns.
 - The trees beneath the standings stay balanced, and a balanced tree of n items is at most 2.41 log2(n + 1) deep. That a call only walks down them a few times is tested, and not proved.
 - No index, lookup or sum goes wrong, however large a count you pass. The counts of members and of updates are checked at run time, against limits of 2^56 and 2^63, and so are the stack's depth and that a count you pass isn't negative.
 
-The proofs are checked for Text members with Int or F64 scores, and for Int members with Text, `(Int, Int)`, `[Int; 3]` or `List<F64>` scores (proved.stet). The bound on depth is checked for a tree of Ints, and a tree's shape doesn't depend on its items. Other types run the same code, but aren't proved here. If a claim of your own relies on the package, your release repeats the proofs that it needs for your types.
+The proofs are checked for Text members with Int or F64 scores, and for Int members with Text, `(Int, Int)`, `[Int; 3]` or `List<F64>` scores (proved.stet). The bound on depth is checked for a tree of Ints, and a tree's shape doesn't depend on its items. Other types run the same code, but aren't proved here. If a claim of your own relies on the package, your release repeats the proofs that it needs for your types. That has worked for each type that we tried but `List<List<F64>>`, where such a claim has to be a `tested claim`.
 
 ## What's only tested
 - That each call's work is logarithmic, plus its rows. test/growth.py counts it on 500 and on 32,000 members, with and without a huge tie, and test/million.stet has loose limits on the real time.
