@@ -1,0 +1,120 @@
+// Standings by each member's total over a recent period, such as the last seven days' sales or the
+// last hour's hits. Times and amounts are in the user's own units, and no clock is read.
+
+pub module
+
+import ./ledgers { Ledgers }
+import ./standings { Better, Count, Report, Standing, Standings, Ties }
+
+// For how many ticks an entry counts.
+pub type Period = Int where it >= 1
+
+// Why a call was refused. The chart is then as it was.
+pub type Refusal = after_now | too_large | backward
+
+Refusal is Shown {
+  fn text(self) -> Text {
+    match self {
+      :after_now => "an amount can't be recorded at a time after the chart's now"
+      :too_large => "a member's entries can't add up to over 2^63 - 1, with their signs ignored"
+      :backward => "a chart's now can't move backward"
+    }
+  }
+}
+
+pub type Chart<Member: Key + Copy + Owned> {
+  // This is none for all-time totals.
+  pub readonly period: Period?,
+  pub readonly now: Int,
+  pub readonly ties: Ties,
+  pub readonly better: Better,
+  ledgers: Ledgers<Member>,
+  // Any Int can be compared, so these never fail with Incomparable.
+  totals: Standings<Member, Int>,
+}
+
+pub fn Chart.new(
+  period: Period?,
+  now: Int,
+  ties: Ties = :shared_with_gaps,
+  better: Better = :higher,
+) -> Chart<Member> {
+  totals = Standings<Member, Int>.new(:latest, ties, better)
+  Chart { period, now, ties, better, ledgers: Ledgers.new(), totals }
+}
+
+// The number of members that have an entry which counts.
+pub fn Chart.size(self) -> Size { @totals.size() }
+
+pub fn Chart.has(self, member: Member) -> Bool { @totals.has(member) }
+
+// A member's total.
+pub fn Chart.score(self, member: Member) -> Int? { @totals.score(member) }
+
+// A member's rank, where the best is 1.
+pub fn Chart.rank(self, member: Member) -> Int? { @totals.rank(member) }
+
+// Everyone, best first. In every listing, equal totals are in the order that they were reached.
+pub fn Chart.all(self) -> List<Standing<Member, Int>> { @totals.all() }
+
+// Up to `count` members, after skipping the first `offset`.
+pub fn Chart.page(self, offset: Count, count: Count) -> List<Standing<Member, Int>> {
+  @totals.page(offset, count)
+}
+
+// The first `count` members, or everyone if there are fewer. This may cut a tied group apart.
+pub fn Chart.top(self, count: Count) -> List<Standing<Member, Int>> { @totals.top(count) }
+
+// The first `count` members, and everyone else who has the same total as the last of them.
+pub fn Chart.top_with_ties(self, count: Count) -> List<Standing<Member, Int>> {
+  @totals.top_with_ties(count)
+}
+
+// A member, with up to `above` rows before it and `below` rows after it.
+pub fn Chart.around(
+  self,
+  member: Member,
+  above: Count,
+  below: Count,
+) -> List<Standing<Member, Int>>? {
+  @totals.around(member, above, below)
+}
+
+// Everyone with `low <= total <= high`, whichever way is better.
+pub fn Chart.between(self, low: Int, high: Int) -> List<Standing<Member, Int>> {
+  @totals.between(low, high) catch _ { never }
+}
+
+// Adds an amount to a member's total, for as long as `now - period < time`. A refund is negative.
+// Returns false, and changes nothing, if the time is already too old.
+pub fn Chart.record(edit self, member: Member, amount: Int, time: Int) -> ignorable Bool
+    fails Refusal {
+  if time > @now { fail :after_now }
+  if @is_too_old(time) { return false }
+  total = @ledgers.add(member, amount, time) else fail :too_large
+  _ = @totals.submit(member, total) catch _ { never }
+  true
+}
+
+// Does what `record` does, and reports who was overtaken, as if the new total were submitted as a
+// latest score. Returns none if the time is too old.
+pub fn Chart.record_and_report(edit self, member: Member, amount: Int, time: Int) -> Report<Member>?
+    fails Refusal {
+  if time > @now { fail :after_now }
+  if @is_too_old(time) { return none }
+  total = @ledgers.add(member, amount, time) else fail :too_large
+  @totals.submit_and_report(member, total) catch _ { never }
+}
+
+// Removes a member and forgets its entries. Returns its total.
+pub fn Chart.remove(edit self, member: Member) -> ignorable Int? {
+  @ledgers.remove(member)
+  @totals.remove(member)
+}
+
+fn Chart.is_too_old(self, time: Int) -> Bool {
+  cutoff_at(@now, @period) is some(cutoff) and time <= cutoff
+}
+
+// The latest time that's too old to count, or none if no Int is that old.
+fn cutoff_at(now: Int, period: Period?) -> Int? { now.checked_sub(try period) }

@@ -1,0 +1,80 @@
+const largest = Int.max_value()
+const smallest = Int.min_value()
+
+// Each recording is a member, an amount and a time, and has to count.
+fn Chart.given(self, recordings: [(Member, Int, Int)]) -> Chart<Member> {
+  var chart = copy self
+  for (member, amount, time) in recordings { expect chart.record(member, amount, time) }
+  chart
+}
+
+fn listed(rows: [Standing<Text, Int>]) -> Text {
+  rows.map(row => "{row.rank} {row.member} {row.score}").join(", ")
+}
+
+fn week() -> Chart<Text> {
+  Chart<Text>.new(period: 7, now: 3)
+    .given([("Ann", 5, 1), ("Bo", 4, 2), ("Cy", 4, 3), ("Ann", 2, 3)])
+}
+
+test "every query goes by the totals" {
+  chart = week()
+  expect listed(chart.all()) == "1 Ann 7, 2 Bo 4, 2 Cy 4"
+  expect chart.size() == 3 and chart.has("Bo") and not chart.has("Di")
+  expect chart.score("Ann") == 7 and chart.rank("Cy") == 2
+  expect listed(chart.top(2)) == "1 Ann 7, 2 Bo 4" and chart.top_with_ties(2) == chart.all()
+  expect listed(chart.page(2, 5)) == "2 Cy 4"
+  expect chart.around("Bo", 0, 1).map(rows => listed(rows)) == "2 Bo 4, 2 Cy 4"
+  expect listed(chart.between(5, 7)) == "1 Ann 7" and chart.between(7, 5).is_empty()
+}
+
+test "late sales and a refund" {
+  var chart = Chart<Text>.new(period: 7, now: 10).given([("Ann", 5, 10), ("Bo", 3, 9)])
+  expect chart.record_and_report("Bo", 4, 4)
+    == Report { counted: true, old_rank: 2, rank: 1, passed: ["Ann"], fell_behind: [] }
+  expect not chart.record("Cy", 9, 3)
+  expect chart.record_and_report("Cy", 9, 3) is none
+  expect chart.record("Cy", 9, 11) fails :after_now
+  expect chart.record_and_report("Cy", 9, 11) fails :after_now
+  expect not chart.has("Cy") and chart.now == 10
+  expect chart.record_and_report("Bo", -7, 10)?.fell_behind == ["Ann"]
+  expect listed(chart.all()) == "1 Ann 5, 2 Bo 0"
+}
+
+test "a zero lists a newcomer, and leaves anyone else in its place" {
+  var chart = week()
+  expect chart.record_and_report("Bo", 0, 3)
+    == Report { counted: false, old_rank: 2, rank: 2, passed: [], fell_behind: [] }
+  expect chart.record("Bo", 0, 1) and chart.record("Di", 0, 1)
+  expect listed(chart.all()) == "1 Ann 7, 2 Bo 4, 2 Cy 4, 4 Di 0"
+}
+
+test "removing a member forgets its entries" {
+  var chart = Chart<Text>.new(5, 2, :shared_without_gaps, :lower)
+    .given([("Ann", 9, 1), ("Bo", 2, 2), ("Bo", 1, 1), ("Cy", 4, 2)])
+  expect chart.remove("Ann") == 9
+  expect chart.remove("Ann") is none
+  expect chart.record_and_report("Ann", 3, 2)
+    == Report { counted: true, old_rank: none, rank: 1, passed: ["Cy"], fell_behind: [] }
+  expect listed(chart.all()) == "1 Bo 3, 1 Ann 3, 2 Cy 4"
+}
+
+test "the largest totals" {
+  var chart = Chart<Text>.new(period: 3, now: 3).given([("Ann", -1, 1), ("Ann", largest - 1, 2)])
+  expect chart.record("Ann", 1, 3) fails :too_large
+  expect chart.record_and_report("Ann", 1, 3) fails :too_large
+  expect chart.record("Bo", smallest, 3) fails :too_large
+  expect listed(chart.all()) == "1 Ann {largest - 2}"
+}
+
+test "a recording's time is looked at before its amount" {
+  var chart = week()
+  expect not chart.record("Ann", smallest, -4)
+  expect chart.record("Ann", smallest, 4) fails :after_now
+}
+
+test "the longest period reaches back exactly that far" {
+  (now, counts) = each((smallest, true), (-2, true), (-1, false), (largest, false))
+  var chart = Chart<Text>.new(largest, now)
+  expect chart.record("Ann", 1, smallest) == counts
+}
