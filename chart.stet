@@ -22,6 +22,16 @@ Refusal is Shown {
   }
 }
 
+pub data Place { rank: Int, total: Int }
+
+// What a whole move of now did to a member that lost an entry.
+pub data Shift<Member> {
+  member: Member,
+  before: Place,
+  // This is none if the member dropped out.
+  after: Place?,
+}
+
 pub type Chart<Member: Key + Copy + Owned> {
   // This is none for all-time totals.
   pub readonly period: Period?,
@@ -106,10 +116,46 @@ pub fn Chart.record_and_report(edit self, member: Member, amount: Int, time: Int
   @totals.submit_and_report(member, total) catch _ { never }
 }
 
+// Moves now forward, and drops the entries that no longer count. Reports each member that lost one,
+// in the order they were listed before the move.
+pub fn Chart.move_to(edit self, now: Int) -> ignorable List<Shift<Member>> fails Refusal {
+  if now < @now { fail :backward }
+  cutoff = cutoff_at(now, @period) else {
+    @now = now
+    return []
+  }
+
+  losers = @due_by(cutoff).map(member => (member, @place(member) else never))
+  while @ledgers.oldest_time() is some(time) and time <= cutoff { @drop_entries_at(time) }
+  @now = now
+  losers.map(((member, before)) => Shift { member, before, after: @place(member) })
+}
+
 // Removes a member and forgets its entries. Returns its total.
 pub fn Chart.remove(edit self, member: Member) -> ignorable Int? {
   @ledgers.remove(member)
   @totals.remove(member)
+}
+
+// Drops the entries of the oldest time. It goes in the listing's order, so that members who get to
+// a total together stay in the order that they had.
+fn Chart.drop_entries_at(edit self, time: Int) {
+  for member in @due_by(time) { @drop_oldest(member) }
+}
+
+fn Chart.drop_oldest(edit self, member: Member) {
+  if @ledgers.drop_oldest(member) is some(total) {
+    _ = @totals.submit(member, total) catch _ { never }
+  } else {
+    @totals.remove(member)
+  }
+}
+
+// The members that have an entry at this time or before it, in the order they're listed.
+fn Chart.due_by(self, time: Int) -> List<Member> { @totals.in_listed_order(@ledgers.due_by(time)) }
+
+fn Chart.place(self, member: Member) -> Place? {
+  Place { rank: try @rank(member), total: try @score(member) }
 }
 
 fn Chart.is_too_old(self, time: Int) -> Bool {

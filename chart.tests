@@ -12,6 +12,13 @@ fn listed(rows: [Standing<Text, Int>]) -> Text {
   rows.map(row => "{row.rank} {row.member} {row.score}").join(", ")
 }
 
+fn told(shifts: [Shift<Text>]) -> List<Text> {
+  shifts.map(shift => {
+    end = shift.after.map(place => "{place.rank} with {place.total}") else "out"
+    "{shift.member} from {shift.before.rank} with {shift.before.total} to {end}"
+  })
+}
+
 fn week() -> Chart<Text> {
   Chart<Text>.new(period: 7, now: 3)
     .given([("Ann", 5, 1), ("Bo", 4, 2), ("Cy", 4, 3), ("Ann", 2, 3)])
@@ -36,9 +43,11 @@ test "late sales and a refund" {
   expect chart.record_and_report("Cy", 9, 3) is none
   expect chart.record("Cy", 9, 11) fails :after_now
   expect chart.record_and_report("Cy", 9, 11) fails :after_now
+  expect chart.move_to(9) fails :backward
   expect not chart.has("Cy") and chart.now == 10
   expect chart.record_and_report("Bo", -7, 10)?.fell_behind == ["Ann"]
   expect listed(chart.all()) == "1 Ann 5, 2 Bo 0"
+  expect told(chart.move_to(11)) == ["Bo from 2 with 0 to 2 with -4"]
 }
 
 test "a zero lists a newcomer, and leaves anyone else in its place" {
@@ -57,6 +66,8 @@ test "removing a member forgets its entries" {
   expect chart.record_and_report("Ann", 3, 2)
     == Report { counted: true, old_rank: none, rank: 1, passed: ["Cy"], fell_behind: [] }
   expect listed(chart.all()) == "1 Bo 3, 1 Ann 3, 2 Cy 4"
+  expect told(chart.move_to(6)) == ["Bo from 1 with 3 to 1 with 2"]
+  expect listed(chart.all()) == "1 Bo 2, 2 Ann 3, 3 Cy 4"
 }
 
 test "the largest totals" {
@@ -65,6 +76,9 @@ test "the largest totals" {
   expect chart.record_and_report("Ann", 1, 3) fails :too_large
   expect chart.record("Bo", smallest, 3) fails :too_large
   expect listed(chart.all()) == "1 Ann {largest - 2}"
+  chart.move_to(4)
+  expect chart.score("Ann") == largest - 1
+  expect chart.record("Ann", 1, 3) and chart.score("Ann") == largest
 }
 
 test "a recording's time is looked at before its amount" {
@@ -77,4 +91,60 @@ test "the longest period reaches back exactly that far" {
   (now, counts) = each((smallest, true), (-2, true), (-1, false), (largest, false))
   var chart = Chart<Text>.new(largest, now)
   expect chart.record("Ann", 1, smallest) == counts
+}
+
+test "a week's sales leave as they age" {
+  var chart = week()
+  expect chart.move_to(3).is_empty() and chart.move_to(7).is_empty()
+  expect told(chart.move_to(8)) == ["Ann from 1 with 7 to 3 with 2"]
+  expect listed(chart.top_with_ties(1)) == "1 Bo 4, 1 Cy 4"
+  expect told(chart.move_to(9)) == ["Bo from 1 with 4 to out"]
+  expect listed(chart.all()) == "1 Cy 4, 2 Ann 2"
+  expect told(chart.move_to(10)) == ["Cy from 1 with 4 to out", "Ann from 2 with 2 to out"]
+  expect chart.size() == 0 and chart.now == 10
+}
+
+// Everyone is left with 5: Bo at time 4, and Cy and Ann together at time 5.
+fn converging() -> Chart<Text> {
+  Chart<Text>.new(3, 3, :first_come)
+    .given([("Ann", 2, 2), ("Bo", 1, 1), ("Cy", 4, 2)])
+    .given([("Ann", 5, 3), ("Bo", 5, 3), ("Cy", 5, 3), ("Di", 5, 3)])
+}
+
+fn expect_to_converge(take chart: Chart<Text>) {
+  expect listed(chart.all()) == "1 Cy 9, 2 Ann 7, 3 Bo 6, 4 Di 5"
+  expect told(chart.move_to(5)) == [
+    "Cy from 1 with 9 to 3 with 5",
+    "Ann from 2 with 7 to 4 with 5",
+    "Bo from 3 with 6 to 2 with 5",
+  ]
+  expect listed(chart.all()) == "1 Di 5, 2 Bo 5, 3 Cy 5, 4 Ann 5"
+}
+
+test "a jump lists ties by who got there first" { expect_to_converge(converging()) }
+
+test "two steps list ties as the jump does" {
+  var chart = converging()
+  chart.move_to(4)
+  chart.move_to(5)
+  expect listed(chart.all()) == "1 Di 5, 2 Bo 5, 3 Cy 5, 4 Ann 5"
+}
+
+test "leaving a total and coming back loses a place, unless the amounts are for one time" {
+  (refund_time, listing, rank) = each((2, "1 Bo 5, 2 Ann 5", 2), (1, "1 Ann 5, 2 Bo 5", 1))
+  var chart = Chart<Text>.new(3, 3, :first_come)
+    .given([("Ann", 5, 3), ("Ann", 2, 1), ("Ann", -2, refund_time), ("Bo", 5, 3)])
+  expect told(chart.move_to(5)) == ["Ann from 1 with 5 to {rank} with 5"]
+  expect listed(chart.all()) == listing
+}
+
+test "the longest jump" {
+  var chart = Chart<Text>.new(each(1, 7, largest), smallest).given([("Ann", 1, smallest)])
+  expect told(chart.move_to(largest)) == ["Ann from 1 with 1 to out"]
+}
+
+test "with no period, nothing is ever too old" {
+  var chart = Chart<Text>.new(none, smallest).given([("Ann", 1, smallest)])
+  expect chart.move_to(largest).is_empty() and listed(chart.all()) == "1 Ann 1"
+  expect chart.record("Ann", 1, smallest) and chart.record("Ann", 1, largest)
 }

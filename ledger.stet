@@ -14,6 +14,8 @@ pub type Ledger {
 
 pub fn Ledger.new() -> Ledger { Ledger { total: 0, volume: 0, by_time: Sequence.new() } }
 
+pub fn Ledger.size(self) -> Size { @by_time.size }
+
 // Copies the lines, oldest first.
 pub fn Ledger.all(self) -> List<Line> { @by_time.slice(0, @by_time.size) }
 
@@ -40,7 +42,7 @@ pub fn Ledger.add(edit self, amount: Int, time: Int) -> Bool {
 }
 
 pub fn Ledger.drop_oldest(edit self) {
-  require @oldest_time() is not none
+  require @size() > 0
 
   line = @by_time.remove(0)
   @volume -= line.amount.abs()

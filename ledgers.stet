@@ -1,11 +1,29 @@
-// Every member's entries in a chart.
+// Every member's entries in a chart, and whose are the next to leave.
 
 import ./ledger { Ledger }
+import ./standings { Standings }
 
-// A member only has a ledger while there's a line in it.
-pub type Ledgers<Member: Key + Copy + Owned> { by_member: Map<Member, Ledger> }
+pub type Ledgers<Member: Key + Copy + Owned> {
+  // A member only has a ledger while there's a line in it.
+  by_member: Map<Member, Ledger>,
+  // A queue of the members, each scored by the time of its oldest line.
+  oldest: Standings<Member, Int>,
+}
 
-pub fn Ledgers.new() -> Ledgers<Member> { Ledgers { by_member: Map() } }
+pub fn Ledgers.new() -> Ledgers<Member> {
+  Ledgers { by_member: Map(), oldest: Standings.new(:latest, :first_come, :lower) }
+}
+
+pub fn Ledgers.has(self, member: Member) -> Bool { @by_member.has(member) }
+
+// The time of the oldest line that anyone has.
+pub fn Ledgers.oldest_time(self) -> Int? { @oldest.top(1).first()?.score }
+
+// The members that have a line at this time or before it.
+pub fn Ledgers.due_by(self, time: Int) -> List<Member> {
+  rows = @oldest.between(Int.min_value(), time) catch _ { never }
+  rows.map(row => row.member)
+}
 
 // Returns the member's new total, or else none if its ledger refuses the amount.
 pub fn Ledgers.add(edit self, member: Member, amount: Int, time: Int) -> Int? {
@@ -17,7 +35,27 @@ pub fn Ledgers.add(edit self, member: Member, amount: Int, time: Int) -> Int? {
     @by_member[member] = opened
   }
 
-  @by_member[member].total
+  ledger = @by_member[member]
+  _ = @oldest.submit(member, ledger.oldest_time() else never) catch _ { never }
+  ledger.total
 }
 
-pub fn Ledgers.remove(edit self, member: Member) { @by_member.swap_remove(member) }
+// Drops a member's oldest line. Returns its new total, or none if that was its last line.
+pub fn Ledgers.drop_oldest(edit self, member: Member) -> Int? {
+  require @has(member)
+
+  edit ledger = @by_member[member]
+  if ledger.size() == 1 {
+    @remove(member)
+    return none
+  }
+
+  ledger.drop_oldest()
+  _ = @oldest.submit(member, ledger.oldest_time() else never) catch _ { never }
+  ledger.total
+}
+
+pub fn Ledgers.remove(edit self, member: Member) {
+  @by_member.swap_remove(member)
+  @oldest.remove(member)
+}

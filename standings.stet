@@ -321,6 +321,15 @@ pub fn Standings.remove(edit self, member: Member) -> ignorable Score? {
   mark.score
 }
 
+// Puts some of the members in the order they're listed.
+internal fn Standings.in_listed_order(self, members: [Member]) -> List<Member> {
+  require every member in members { @has(member) }
+
+  var positions = members.map(member => @better.position_for(@marks[member], @order))
+  positions.sort()
+  positions.map(position => @order.at(position).member)
+}
+
 fn Standings.add(edit self, member: Member, score: Score) {
   require not @has(member) and score == score
   claim identical(@marks.get(member), some(Mark { score, arrival: old @next_arrival }))
