@@ -22,6 +22,9 @@ Refusal is Shown {
   }
 }
 
+// All that a member has recorded for one time.
+pub data Entry<Member> { member: Member, amount: Int, time: Int }
+
 pub data Place { rank: Int, total: Int }
 
 // What a whole move of now did to a member that lost an entry.
@@ -95,6 +98,12 @@ pub fn Chart.between(self, low: Int, high: Int) -> List<Standing<Member, Int>> {
   @totals.between(low, high) catch _ { never }
 }
 
+// The entries that count, by member in the listing's order, and oldest first. Recording them in
+// this order into a new chart, with the same rules and now, restores this one.
+pub fn Chart.entries(self) -> List<Entry<Member>> {
+  @all().flat_map(row => @entries_of(row.member))
+}
+
 // Adds an amount to a member's total, for as long as `now - period < time`. A refund is negative.
 // Returns false, and changes nothing, if the time is already too old.
 pub fn Chart.record(edit self, member: Member, amount: Int, time: Int) -> ignorable Bool
@@ -153,6 +162,10 @@ fn Chart.drop_oldest(edit self, member: Member) {
 
 // The members that have an entry at this time or before it, in the order they're listed.
 fn Chart.due_by(self, time: Int) -> List<Member> { @totals.in_listed_order(@ledgers.due_by(time)) }
+
+fn Chart.entries_of(self, member: Member) -> List<Entry<Member>> {
+  @ledgers.all_of(member).map(line => Entry { member, amount: line.amount, time: line.time })
+}
 
 fn Chart.place(self, member: Member) -> Place? {
   Place { rank: try @rank(member), total: try @score(member) }

@@ -130,6 +130,20 @@ test "two steps list ties as the jump does" {
   expect listed(chart.all()) == "1 Di 5, 2 Bo 5, 3 Cy 5, 4 Ann 5"
 }
 
+test "recording the entries in order restores a chart" {
+  entries = converging().entries().map(entry => (entry.member, entry.amount, entry.time))
+  expect entries == [
+    ("Cy", 4, 2),
+    ("Cy", 5, 3),
+    ("Ann", 2, 2),
+    ("Ann", 5, 3),
+    ("Bo", 1, 1),
+    ("Bo", 5, 3),
+    ("Di", 5, 3),
+  ]
+  expect_to_converge(Chart<Text>.new(3, 3, :first_come).given(entries))
+}
+
 test "leaving a total and coming back loses a place, unless the amounts are for one time" {
   (refund_time, listing, rank) = each((2, "1 Bo 5, 2 Ann 5", 2), (1, "1 Ann 5, 2 Bo 5", 1))
   var chart = Chart<Text>.new(3, 3, :first_come)

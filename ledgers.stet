@@ -1,6 +1,6 @@
 // Every member's entries in a chart, and whose are the next to leave.
 
-import ./ledger { Ledger }
+import ./ledger { Ledger, Line }
 import ./standings { Standings }
 
 pub type Ledgers<Member: Key + Copy + Owned> {
@@ -15,6 +15,13 @@ pub fn Ledgers.new() -> Ledgers<Member> {
 }
 
 pub fn Ledgers.has(self, member: Member) -> Bool { @by_member.has(member) }
+
+// Copies a member's lines, oldest first.
+pub fn Ledgers.all_of(self, member: Member) -> List<Line> {
+  require @has(member)
+
+  @by_member[member].all()
+}
 
 // The time of the oldest line that anyone has.
 pub fn Ledgers.oldest_time(self) -> Int? { @oldest.top(1).first()?.score }
