@@ -44,6 +44,8 @@ pub type Chart<Member: Key + Copy + Owned> {
   ledgers: Ledgers<Member>,
   // Any Int can be compared, so these never fail with Incomparable.
   totals: Standings<Member, Int>,
+  // The most members that a removal has found since the hash tables were last shrunk.
+  peak_size: Size = 0,
 }
 
 pub fn Chart.new(
@@ -142,8 +144,19 @@ pub fn Chart.move_to(edit self, now: Int) -> ignorable List<Shift<Member>> fails
 
 // Removes a member and forgets its entries. Returns its total.
 pub fn Chart.remove(edit self, member: Member) -> ignorable Int? {
+  @peak_size = max(@peak_size, @size())
   @ledgers.remove(member)
-  @totals.remove(member)
+  total = @totals.remove(member)
+
+  // A hash table doesn't shrink by itself. By now, enough removals have been made to share the
+  // cost.
+  if @size() < @peak_size / 4 {
+    @ledgers.shrink_to_fit()
+    @totals.shrink_to_fit()
+    @peak_size = @size()
+  }
+
+  total
 }
 
 // Drops the entries of the oldest time. It goes in the listing's order, so that members who get to
@@ -153,10 +166,11 @@ fn Chart.drop_entries_at(edit self, time: Int) {
 }
 
 fn Chart.drop_oldest(edit self, member: Member) {
-  if @ledgers.drop_oldest(member) is some(total) {
+  if @ledgers.line_count(member) > 1 {
+    total = @ledgers.drop_oldest(member)
     _ = @totals.submit(member, total) catch _ { never }
   } else {
-    @totals.remove(member)
+    @remove(member)
   }
 }
 

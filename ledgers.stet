@@ -14,11 +14,11 @@ pub fn Ledgers.new() -> Ledgers<Member> {
   Ledgers { by_member: Map(), oldest: Standings.new(:latest, :first_come, :lower) }
 }
 
-pub fn Ledgers.has(self, member: Member) -> Bool { @by_member.has(member) }
+pub fn Ledgers.line_count(self, member: Member) -> Size { @by_member.get(member)?.size() else 0 }
 
 // Copies a member's lines, oldest first.
 pub fn Ledgers.all_of(self, member: Member) -> List<Line> {
-  require @has(member)
+  require @line_count(member) > 0
 
   @by_member[member].all()
 }
@@ -47,16 +47,11 @@ pub fn Ledgers.add(edit self, member: Member, amount: Int, time: Int) -> Int? {
   ledger.total
 }
 
-// Drops a member's oldest line. Returns its new total, or none if that was its last line.
-pub fn Ledgers.drop_oldest(edit self, member: Member) -> Int? {
-  require @has(member)
+// Drops the oldest of a member's lines, and returns the total of the others.
+pub fn Ledgers.drop_oldest(edit self, member: Member) -> Int {
+  require @line_count(member) > 1
 
   edit ledger = @by_member[member]
-  if ledger.size() == 1 {
-    @remove(member)
-    return none
-  }
-
   ledger.drop_oldest()
   _ = @oldest.submit(member, ledger.oldest_time() else never) catch _ { never }
   ledger.total
@@ -65,4 +60,9 @@ pub fn Ledgers.drop_oldest(edit self, member: Member) -> Int? {
 pub fn Ledgers.remove(edit self, member: Member) {
   @by_member.swap_remove(member)
   @oldest.remove(member)
+}
+
+pub fn Ledgers.shrink_to_fit(edit self) {
+  @by_member.shrink_to_fit()
+  @oldest.shrink_to_fit()
 }

@@ -330,6 +330,9 @@ internal fn Standings.in_listed_order(self, members: [Member]) -> List<Member> {
   positions.map(position => @order.at(position).member)
 }
 
+// Frees the room that's kept for members who have gone. It takes time for each one that's left.
+internal fn Standings.shrink_to_fit(edit self) { @marks.shrink_to_fit() }
+
 fn Standings.add(edit self, member: Member, score: Score) {
   require not @has(member) and score == score
   claim identical(@marks.get(member), some(Mark { score, arrival: old @next_arrival }))
