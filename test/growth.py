@@ -1,7 +1,7 @@
 #!/usr/bin/env python3
 """Checks that each call takes logarithmic work, plus work for each row that it returns.
 
-It makes the calls in workload/calls.stet on small standings and on large ones. The work is counted
+It makes the calls in workload/ on small standings and charts, and on large ones. The work is counted
 by `stet eval --cost`, so the result doesn't depend on how fast or busy the machine is.
 """
 import json
@@ -17,14 +17,18 @@ MAX_GROWTH = 3
 # In a long answer, each row should cost the same at any size. A search for each row wouldn't.
 MAX_GROWTH_PER_ROW = 1.2
 
+# Each is a file, the rules to try it under, and its limit for a row. A chart may take logarithmic
+# work for each entry or member that it drops or returns.
+WORKLOADS = [
+    ("workload/calls.stet", "each(Ties.all), each(Better.all)", MAX_GROWTH_PER_ROW),
+    ("workload/chart_calls.stet", "each(Ties.all)", MAX_GROWTH),
+]
 
-def measure(members):
-    """Returns the work and the number of rows for each (call, ties, better, shape, percent)."""
-    line = (
-        "run(each(Call.all), each(Ties.all), each(Better.all), each(Shape.all), "
-        f"{members}, each(0, 50, 100))"
-    )
-    command = ["stet", "eval", "workload/calls.stet", "--cost", "--json", "--for", "2m", line]
+
+def measure(file, rules, size):
+    """Returns the work and the number of rows for each (call, *rules, shape, percent)."""
+    line = f"run(each(Call.all), {rules}, each(Shape.all), {size}, each(0, 50, 100))"
+    command = ["stet", "eval", file, "--cost", "--json", "--for", "2m", line]
     [result] = json.loads(subprocess.run(command, stdout=subprocess.PIPE).stdout)["lines"]
     if not (result["cases"] and result["is_complete"]):
         sys.exit(f"not every case ran: {result['message']}")
@@ -38,18 +42,23 @@ def measure(members):
     return measured
 
 
-def main():
-    small, large = measure(SMALL), measure(LARGE)
+def count_failures(file, rules, max_growth_per_row):
+    small, large = measure(file, rules, SMALL), measure(file, rules, LARGE)
     failures = 0
     for case, (small_work, small_rows) in small.items():
         large_work, large_rows = large[case]
         growth = (large_work / (1 + large_rows)) / (small_work / (1 + small_rows))
-        limit = MAX_GROWTH_PER_ROW if large_rows > SMALL else MAX_GROWTH
+        limit = max_growth_per_row if large_rows > SMALL else MAX_GROWTH
         if not 0 < growth <= limit:
             failures += 1
             print(f"{' '.join(case)}: the work grew {growth:.1f} times, and the limit is {limit}")
 
-    print(f"{failures} of {len(small)} cases grew too fast")
+    print(f"{file}: {failures} of {len(small)} cases grew too fast")
+    return failures
+
+
+def main():
+    failures = sum(count_failures(*workload) for workload in WORKLOADS)
     sys.exit(1 if failures else 0)
 
 

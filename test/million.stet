@@ -1,6 +1,7 @@
 // Times each call on a million members, and checks the answers at that size.
 import random
 import standings { Standings, Ties }
+import standings/chart { Chart }
 
 const members = 1_000_000
 const calls = 200_000
@@ -92,9 +93,41 @@ fn check_ranks(board: Standings<Int, Int>) {
   }
 }
 
+// A million entries, which are shared evenly among the members and the times.
+fn run_chart(member_count: Int, time_count: Int) {
+  Console.print("a chart of {member_count} members, at {time_count} times")
+  var chart = Chart<Int>.new(period: time_count, now: time_count - 1), rng = random.new(1)
+  var sum = 0
+  time("record", members, n => {
+    amount = rng.below(members)
+    sum += amount
+    Int(chart.record(n % member_count, amount, n * time_count / members))
+  })
+
+  if chart.all().sum(row => row.score) != sum {
+    panic("the totals don't add up to what was recorded")
+  }
+
+  time("rank", calls, _ => Int(chart.rank(rng.below(member_count)) is not none))
+  time("entries", 1, _ => chart.entries().size)
+
+  // Each entry that's dropped is allowed the time of a call.
+  start = Clock.monotonic()
+  if chart.move_to(Int.max_value()).size != member_count or chart.size() != 0 {
+    panic("not everyone dropped out")
+  }
+
+  taken = Clock.monotonic() - start
+  if taken > time_for_call * members { panic("dropping every entry is too slow") }
+  Console.print("  dropping every entry took {taken}")
+}
+
 fn main() {
   run(:shared_with_gaps, :scattered)
   run(:shared_without_gaps, :scattered)
   run(:first_come, :rising)
   run(:shared_with_gaps, :all_tied)
+  run_chart(members, 1)
+  run_chart(1_000, 1_000)
+  run_chart(1, members)
 }
