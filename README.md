@@ -1,5 +1,5 @@
 # standings
-A Stet package for a contest, a sales chart or a list of the busiest pages. It keeps members in order of score as their scores change, with tie-aware ranks, neighborhoods around a member, and reports of who was overtaken.
+A Stet package for a contest, a sales chart or a list of the busiest pages. It keeps members in order of score as their scores change, with tie-aware ranks, neighborhoods around a member, and reports of who was overtaken. `Standings` rank by the scores that you submit, and a `Chart` ranks by totals over a recent period.
 
 Add it with `stet add DIR acme/standings`, where DIR is this folder and `acme` is any scope you like.
 
@@ -57,8 +57,53 @@ demo/main.stet is a longer example, which `stet run demo/main.stet` builds and r
 - A score or a bound that isn't equal to itself, such as NaN, fails with `Incomparable`.
 - `passed` has those the member now outranks and didn't before, and `fell_behind` those who now outrank it and didn't before. So under shared ranks, drawing level passes nobody. A newcomer passes everyone below it, and falls behind nobody.
 
+## Totals over a recent period
+A chart adds up each member's amounts, and takes them off again as they age. This one ranks by the last seven days' sales.
+
+```stet
+import acme/standings/chart { Chart }
+
+fn main() {
+  var sales = Chart<Text>.new(period: 7, now: 3)
+  sales.record("Ann", amount: 5, time: 1)
+  sales.record("Bo", amount: 4, time: 2)
+  sales.record("Cy", amount: 4, time: 3)
+  sales.record("Ann", amount: 2, time: 3)
+
+  // By day 9, the first two days no longer count. Ann goes from 1 to 2, and Bo drops out.
+  for shift in sales.move_to(9) {
+    if shift.after is some(place) {
+      Console.print("{shift.member} goes from {shift.before.rank} to {place.rank}")
+    } else {
+      Console.print("{shift.member} drops out")
+    }
+  }
+
+  // 1. Cy sold 4, and 2. Ann sold 2
+  for row in sales.top(10) { Console.print("{row.rank}. {row.member} sold {row.score}") }
+}
+```
+
+`Chart<Member>.new(period, now, ties, better)` makes an empty chart. The period is 1 or more ticks, or `none` for all-time totals. A smaller one is a mistake in the caller, and panics. `ties` and `better` are as above. Times and amounts are any Ints, in your own units. A chart reads no clock, so move its now before you record at a later time.
+
+| Call | What it does |
+|-|-|
+| `record(member, amount, time)` | Records an amount, which counts while `now - period < time <= now`. A refund is negative. Returns false, and changes nothing, if it's already too old. |
+| `record_and_report(member, amount, time)` | The same, and returns the `Report` for submitting the new total as a latest score, or none if it's too old. Its `counted` is false if the total is unchanged. |
+| `move_to(now)` | Moves now forward. Returns a `Shift { member, before, after }` for each member that lost an entry, in the order listed before the move. Each end is a `Place { rank, total }`, and `after` is none if the member dropped out. |
+| `remove(member)` | Forgets a member's entries, and returns its total. |
+| `entries()` | Each `Entry { member, amount, time }`, by member in the listing's order, and oldest first. |
+| `rank`, `score`, `has`, `size`, `around`, `between`, `top`, `top_with_ties`, `page`, `all` | As for standings, with the total as the score. |
+
+- A member's amounts for one time add up to one entry. It's listed while it has an entry that counts, even a zero.
+- Entries leave in order of time, and those of one time leave together. A member whose total this changes gets to its new total after those who keep that total, and members that get there together stay in their order. So one jump leaves the same chart as smaller steps.
+- A `Refusal` changes nothing. It's `:after_now` for a recording's time, `:backward` for a move, or `:too_large` if the member's entries, signs ignored, would add up to over 2^63 − 1.
+- To save a chart, keep its `period`, `now`, `ties`, `better` and `entries()`. Record those entries in order into a new chart that's made with the rest.
+
 ## Speed
-A call takes logarithmic time, plus time for each row or member that it returns. That's on average for adding a member, since a hash table has to grow now and then. With a million Int members and scores, we measured about 2 µs for a rank, 4 to 7 µs for an update, and a peak of 200 MB for the whole benchmark, test/million.stet. A report can name nearly everyone, so load large standings with `submit`.
+A call takes logarithmic time, plus time for each row or member that it returns. That's on average for adding a member, since a hash table has to grow now and then. With a million Int members and scores, we measured about 2 µs for a rank, 4 to 7 µs for an update, and a peak of 200 MB for their part of the benchmark, test/million.stet. A report can name nearly everyone, so load large standings with `submit`.
+
+A call on a chart takes logarithmic time, and at most that again for each entry or member that it drops or returns, however many ticks pass. Its memory follows the entries that count. To keep it so, its hash tables shrink now and then too, so the time to drop a member is also an average. With a million members of one entry each, we measured about 3 µs for a recording, 8 s for a move that drops them all, and a peak of 420 MB.
 
 ## What's proved
 - Each member is listed exactly once, in order of score and then of arrival.

@@ -1,5 +1,5 @@
 #!/bin/sh
-# Adds the package to a new program, as README.md says to, and releases and runs three versions of
+# Adds the package to a new program, as README.md says to, and releases and runs four versions of
 # that program. A release can be refused over a user's own score type when every test and proof
 # here passes, so the last two are written below, where the package's own checks don't see them.
 set -eu
@@ -20,12 +20,25 @@ expect_output() {
   diff -u "$scratch/expected" "$scratch/printed"
 }
 
-awk '/^```/ { is_code = ($0 == "```stet"); next } is_code' "$package/README.md" > src/main.stet
+# Prints the first of README.md's examples, or the second.
+readme_example() {
+  awk -v wanted="$1" '/^```/ { fences++; next } fences == 2 * wanted - 1' "$package/README.md"
+}
+
+readme_example 1 > src/main.stet
 expect_output << 'END'
 1. Ann
 2. Bo
 2. Cy
 Di is now number 2, past Bo and Cy
+END
+
+readme_example 2 > src/main.stet
+expect_output << 'END'
+Ann goes from 1 to 2
+Bo drops out
+1. Cy sold 4
+2. Ann sold 2
 END
 
 cat > src/main.stet << 'END'
