@@ -3,8 +3,9 @@
 
 pub module
 
+import ./ledger { Line, has_room, has_time, is_with_amount, total_of }
 import ./ledgers { Ledgers }
-import ./standings { Better, Count, Report, Standing, Standings, Ties }
+import ./standings { Better, Count, Report, Standing, Standings, Ties, without_member }
 
 // For how many ticks an entry counts.
 pub type Period = Int where it >= 1
@@ -47,6 +48,22 @@ pub type Chart<Member: Key + Copy + Owned> {
   // The most members that a removal has found since the hash tables were last shrunk.
   peak_size: Size = 0,
 }
+  claim @totals.keep == :latest and @totals.ties == @ties and @totals.better == @better
+  // A member is listed exactly while it has an entry, and its score is their total.
+  claim every member: Member {
+    lines = @ledgers.lines(member)
+    if @totals.score(member) is some(total) {
+      lines.size > 0 and total == total_of(lines)
+    } else {
+      lines.size == 0
+    }
+  }
+  // Only the entries that count are kept.
+  claim every member: Member {
+    every time: Int {
+      if has_time(@ledgers.lines(member), time) { exact_cutoff(@now, @period) < time <= @now }
+    }
+  }
 
 pub fn Chart.new(
   period: Period?,
@@ -54,6 +71,12 @@ pub fn Chart.new(
   ties: Ties = :shared_with_gaps,
   better: Better = :higher,
 ) -> Chart<Member> {
+  claim result.period == period
+    and result.now == now
+    and result.ties == ties
+    and result.better == better
+  claim result.size() == 0 and every member: Member { result.lines(member).size == 0 }
+
   totals = Standings<Member, Int>.new(:latest, ties, better)
   Chart { period, now, ties, better, ledgers: Ledgers.new(), totals }
 }
@@ -110,6 +133,19 @@ pub fn Chart.entries(self) -> List<Entry<Member>> {
 // Returns false, and changes nothing, if the time is already too old.
 pub fn Chart.record(edit self, member: Member, amount: Int, time: Int) -> ignorable Bool
     fails Refusal {
+  claim if (old self).refusal(member, amount, time) is some(reason) {
+    fails given and given == reason
+  } else {
+    succeeds
+  }
+
+  claim if succeeds { result == (time > @cutoff()) }
+  claim if succeeds and result {
+    @follows_recording(old self, member, amount, time)
+  } else {
+    identical(self, old self)
+  }
+
   if time > @now { fail :after_now }
   if @is_too_old(time) { return false }
   total = @ledgers.add(member, amount, time) else fail :too_large
@@ -121,6 +157,19 @@ pub fn Chart.record(edit self, member: Member, amount: Int, time: Int) -> ignora
 // latest score. Returns none if the time is too old.
 pub fn Chart.record_and_report(edit self, member: Member, amount: Int, time: Int) -> Report<Member>?
     fails Refusal {
+  claim if (old self).refusal(member, amount, time) is some(reason) {
+    fails given and given == reason
+  } else {
+    succeeds
+  }
+
+  claim if succeeds { (result is not none) == (time > @cutoff()) }
+  claim if succeeds and result is not none {
+    @follows_recording(old self, member, amount, time)
+  } else {
+    identical(self, old self)
+  }
+
   if time > @now { fail :after_now }
   if @is_too_old(time) { return none }
   total = @ledgers.add(member, amount, time) else fail :too_large
@@ -144,6 +193,10 @@ pub fn Chart.move_to(edit self, now: Int) -> ignorable List<Shift<Member>> fails
 
 // Removes a member and forgets its entries. Returns its total.
 pub fn Chart.remove(edit self, member: Member) -> ignorable Int? {
+  claim result == (old self).score(member)
+  claim @lines(member).size == 0 and @differs_only_in(member, old self)
+  claim identical(@totals.listing(), without_member((old @totals).listing(), member))
+
   @peak_size = max(@peak_size, @size())
   @ledgers.remove(member)
   total = @totals.remove(member)
@@ -175,9 +228,16 @@ fn Chart.drop_oldest(edit self, member: Member) {
 }
 
 // The members that have an entry at this time or before it, in the order they're listed.
-fn Chart.due_by(self, time: Int) -> List<Member> { @totals.in_listed_order(@ledgers.due_by(time)) }
+fn Chart.due_by(self, time: Int) -> List<Member> {
+  claim every member: Member { result.has(member) == @ledgers.is_due(member, time) }
+  claim @totals.are_in_order(result)
+
+  @totals.in_listed_order(@ledgers.due_by(time))
+}
 
 fn Chart.entries_of(self, member: Member) -> List<Entry<Member>> {
+  require @has(member)
+
   @ledgers.all_of(member).map(line => Entry { member, amount: line.amount, time: line.time })
 }
 
@@ -191,3 +251,43 @@ fn Chart.is_too_old(self, time: Int) -> Bool {
 
 // The latest time that's too old to count, or none if no Int is that old.
 fn cutoff_at(now: Int, period: Period?) -> Int? { now.checked_sub(try period) }
+
+// The claims above are written in these terms, which are never compiled.
+
+// A member's entries, oldest first.
+internal spec fn Chart.lines(self, member: Member) -> [Line] { @ledgers.lines(member) }
+
+// An entry counts if its time is after this, which may be below any Int.
+internal spec fn Chart.cutoff(self) -> Int { exact_cutoff(@now, @period) }
+
+spec fn exact_cutoff(now: Int, period: Period?) -> Int {
+  if period is some(ticks) { now - ticks } else { Int.min_value() - 1 }
+}
+
+spec fn Chart.refusal(self, member: Member, amount: Int, time: Int) -> Refusal? {
+  if time > @now { return :after_now }
+  if time > @cutoff() and not has_room(@lines(member), amount, time) { :too_large } else { none }
+}
+
+// The amount is among the member's entries, and their total was submitted as its latest score.
+spec fn Chart.follows_recording(
+  self,
+  before: Chart<Member>,
+  member: Member,
+  amount: Int,
+  time: Int,
+) -> Bool {
+  total = @totals.score(member) else return false
+  is_with_amount(@lines(member), before.lines(member), amount, time)
+    and @differs_only_in(member, before)
+    and @totals.follows_submit(before.totals, member, total)
+    and identical(@totals.listing(), before.totals.listing_after(member, total))
+}
+
+spec fn Chart.differs_only_in(self, member: Member, before: Chart<Member>) -> Bool {
+  @has_rules_of(before) and @now == before.now and @ledgers.differs_only_in(member, before.ledgers)
+}
+
+internal spec fn Chart.has_rules_of(self, other: Chart<Member>) -> Bool {
+  @period == other.period and @ties == other.ties and @better == other.better
+}

@@ -1,7 +1,7 @@
 // Every member's entries in a chart, and whose are the next to leave.
 
-import ./ledger { Ledger, Line }
-import ./standings { Standings }
+import ./ledger { Ledger, Line, has_room, is_oldest_first, is_with_amount, total_of, volume_of }
+import ./standings { Standings, has_no_repeats }
 
 pub type Ledgers<Member: Key + Copy + Owned> {
   // A member only has a ledger while there's a line in it.
@@ -9,31 +9,65 @@ pub type Ledgers<Member: Key + Copy + Owned> {
   // A queue of the members, each scored by the time of its oldest line.
   oldest: Standings<Member, Int>,
 }
+  claim @oldest.keep == :latest and @oldest.better == :lower
+  claim every member: Member {
+    if @by_member.get(member) is some(ledger) {
+      ledger.lines().size > 0 and @oldest.score(member) == ledger.lines()[0].time
+    } else {
+      @oldest.score(member) is none
+    }
+  }
 
 pub fn Ledgers.new() -> Ledgers<Member> {
+  claim every member: Member { result.lines(member).size == 0 }
+
   Ledgers { by_member: Map(), oldest: Standings.new(:latest, :first_come, :lower) }
 }
 
-pub fn Ledgers.line_count(self, member: Member) -> Size { @by_member.get(member)?.size() else 0 }
+pub fn Ledgers.line_count(self, member: Member) -> Size {
+  claim result == @lines(member).size
+
+  @by_member.get(member)?.size() else 0
+}
 
 // Copies a member's lines, oldest first.
 pub fn Ledgers.all_of(self, member: Member) -> List<Line> {
   require @line_count(member) > 0
+  claim identical(result, @lines(member))
 
   @by_member[member].all()
 }
 
 // The time of the oldest line that anyone has.
-pub fn Ledgers.oldest_time(self) -> Int? { @oldest.top(1).first()?.score }
+pub fn Ledgers.oldest_time(self) -> Int? {
+  claim every member: Member {
+    every line in @lines(member) { result is some(time) and time <= line.time }
+  }
+
+  @oldest.top(1).first()?.score
+}
 
 // The members that have a line at this time or before it.
 pub fn Ledgers.due_by(self, time: Int) -> List<Member> {
+  claim every member: Member { result.has(member) == @is_due(member, time) }
+  claim has_no_repeats(result)
+
   rows = @oldest.between(Int.min_value(), time) catch _ { never }
   rows.map(row => row.member)
 }
 
 // Returns the member's new total, or else none if its ledger refuses the amount.
 pub fn Ledgers.add(edit self, member: Member, amount: Int, time: Int) -> Int? {
+  spec before = (old self).lines(member)
+  claim (result is not none) == has_room(before, amount, time)
+  claim if result is some(total) {
+    is_with_amount(@lines(member), before, amount, time) and total == total_of(@lines(member))
+  } else {
+    identical(self, old self)
+  }
+
+  claim @differs_only_in(member, old self)
+
   if edit @by_member.get(member) is some(held) {
     if not held.add(amount, time) { return none }
   } else {
@@ -50,6 +84,8 @@ pub fn Ledgers.add(edit self, member: Member, amount: Int, time: Int) -> Int? {
 // Drops the oldest of a member's lines, and returns the total of the others.
 pub fn Ledgers.drop_oldest(edit self, member: Member) -> Int {
   require @line_count(member) > 1
+  claim identical(@lines(member), (old self).lines(member)[1..])
+  claim result == total_of(@lines(member)) and @differs_only_in(member, old self)
 
   edit ledger = @by_member[member]
   ledger.drop_oldest()
@@ -58,11 +94,36 @@ pub fn Ledgers.drop_oldest(edit self, member: Member) -> Int {
 }
 
 pub fn Ledgers.remove(edit self, member: Member) {
+  claim @lines(member).size == 0 and @differs_only_in(member, old self)
+
   @by_member.swap_remove(member)
   @oldest.remove(member)
 }
 
 pub fn Ledgers.shrink_to_fit(edit self) {
+  claim every member: Member { identical(@lines(member), (old self).lines(member)) }
+
   @by_member.shrink_to_fit()
   @oldest.shrink_to_fit()
+}
+
+// The claims here and in a chart are written in these terms, which are never compiled.
+
+pub spec fn Ledgers.lines(self, member: Member) -> [Line] {
+  opaque
+
+  claim is_oldest_first(result) and volume_of(result) < 1 << 63
+
+  ledger = @by_member.get(member) else return []
+  ledger.lines()
+}
+
+pub spec fn Ledgers.is_due(self, member: Member, time: Int) -> Bool {
+  @lines(member).size > 0 and @lines(member)[0].time <= time
+}
+
+pub spec fn Ledgers.differs_only_in(self, member: Member, before: Ledgers<Member>) -> Bool {
+  every other: Member {
+    other == member or identical(@lines(other), before.lines(other))
+  }
 }

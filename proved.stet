@@ -1,5 +1,6 @@
 // This file is only here for the proofs, and the package's users can't import it. A generic
 // function is proved for the types that it's called with, so this calls each one with several.
+import ./chart { Chart, Period }
 import ./standings {
   Standings, like_standings_list_alike, like_standings_update_alike, next_row_goes_last,
 }
@@ -102,3 +103,22 @@ pub fn with_texts(member: Int, score: Text) { call_everything(member, score) }
 pub fn with_arrays(member: Int, score: [Int; 3]) { call_everything(member, score) }
 
 pub fn with_lists_of_floats(member: Int, score: List<F64>) { call_everything(member, score) }
+
+fn call_all_of_a_chart<Member: Key + Copy + Owned>(member: Member, period: Period?, time: Int) {
+  var chart = Chart<Member>.new(period, time)
+  chart.record(member, 5, time)
+  _ = (chart.size(), chart.has(member), chart.score(member), chart.rank(member))
+  _ = (chart.all(), chart.top(3), chart.top_with_ties(3), chart.page(3, 3))
+  _ = (chart.around(member, 3, 3), chart.between(3, 7), chart.entries())
+  _ = chart.record_and_report(member, 5, time)
+  chart.move_to(time)
+  chart.remove(member)
+}
+
+pub fn with_a_chart_of_texts(member: Text, period: Period?, time: Int) {
+  call_all_of_a_chart(member, period, time)
+}
+
+pub fn with_a_chart_of_numbers(member: Int, period: Period?, time: Int) {
+  call_all_of_a_chart(member, period, time)
+}

@@ -324,14 +324,33 @@ pub fn Standings.remove(edit self, member: Member) -> ignorable Score? {
 // Puts some of the members in the order they're listed.
 internal fn Standings.in_listed_order(self, members: [Member]) -> List<Member> {
   require every member in members { @has(member) }
+  claim every member: Member { result.has(member) == members.has(member) }
+  claim if has_no_repeats(members) { @are_in_order(result) }
 
   var positions = members.map(member => @better.position_for(@marks[member], @order))
+  prove every i, position in positions {
+    position < @size() and @entries()[position].member == members[i]
+  }
+
+  prove if has_no_repeats(members) { has_no_repeats(positions) }
   positions.sort()
+  prove every position in positions { position < @size() }
+  prove if has_no_repeats(members) {
+    every j in 0..positions.size {
+      every i in 0..j { positions[i] < positions[j] }
+    }
+  }
+
   positions.map(position => @order.at(position).member)
 }
 
 // Frees the room that's kept for members who have gone. It takes time for each one that's left.
-internal fn Standings.shrink_to_fit(edit self) { @marks.shrink_to_fit() }
+internal fn Standings.shrink_to_fit(edit self) {
+  claim @is_like(old self)
+  claim every member: Member { identical(@marks.get(member), (old @marks).get(member)) }
+
+  @marks.shrink_to_fit()
+}
 
 fn Standings.add(edit self, member: Member, score: Score) {
   require not @has(member) and score == score
@@ -540,7 +559,7 @@ internal spec fn Standings.is_like(self, other: Standings<Member, Score>) -> Boo
     and identical(@listing(), other.listing())
 }
 
-spec fn without_member<Member: Key, Score>(
+internal spec fn without_member<Member: Key, Score>(
   listing: [(Member, Score)],
   member: Member,
 ) -> [(Member, Score)] {
@@ -559,7 +578,7 @@ spec fn with_newcomer<Member, Score: Ordered>(
   listing[..position] + [(member, score)] + listing[position..]
 }
 
-spec fn Standings.listing_after(self, member: Member, score: Score) -> [(Member, Score)] {
+internal spec fn Standings.listing_after(self, member: Member, score: Score) -> [(Member, Score)] {
   if not @would_count(member, score) { return @listing() }
   with_newcomer(@better, without_member(@listing(), member), member, score)
 }
@@ -610,7 +629,7 @@ spec fn splits_at<T: Exact>(items: [T], position: Int, passes: fn(T) -> Bool) ->
   0 <= position <= items.size and every i, item in items { passes(item) == (i < position) }
 }
 
-spec fn has_no_repeats<Member: Key>(members: [Member]) -> Bool {
+internal spec fn has_no_repeats<Member: Key>(members: [Member]) -> Bool {
   every j in 0..members.size {
     every i in 0..j { members[i] != members[j] }
   }
@@ -656,7 +675,7 @@ spec fn Standings.are_rows(self, rows: [Standing<Member, Score>], start: Int, en
 }
 
 // Each of these members is listed above the ones that follow it.
-spec fn Standings.are_in_order(self, members: [Member]) -> Bool {
+internal spec fn Standings.are_in_order(self, members: [Member]) -> Bool {
   every j in 0..members.size {
     every i in 0..j {
       @marks.get(members[i]) is some(upper)
@@ -672,7 +691,7 @@ spec fn Standings.would_count(self, member: Member, score: Score) -> Bool {
 }
 
 // A score that counts becomes the member's, and arrives after all the others. Nothing else changes.
-spec fn Standings.follows_submit(
+internal spec fn Standings.follows_submit(
   self,
   before: Standings<Member, Score>,
   member: Member,
