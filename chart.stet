@@ -3,9 +3,14 @@
 
 pub module
 
-import ./ledger { Line, has_room, has_time, is_with_amount, total_of }
+import ./ledger {
+  Line, has_room, has_time, is_oldest_first, is_with_amount, later_cutoff_decides, later_than,
+  oldest_line_leaves_first, total_of,
+}
 import ./ledgers { Ledgers }
 import ./standings { Better, Count, Report, Standing, Standings, Ties, without_member }
+
+part proofs/chart
 
 // For how many ticks an entry counts.
 pub type Period = Int where it >= 1
@@ -179,14 +184,38 @@ pub fn Chart.record_and_report(edit self, member: Member, amount: Int, time: Int
 // Moves now forward, and drops the entries that no longer count. Reports each member that lost one,
 // in the order they were listed before the move.
 pub fn Chart.move_to(edit self, now: Int) -> ignorable List<Shift<Member>> fails Refusal {
+  claim if now < old @now {
+    fails :backward and identical(self, old self)
+  } else {
+    succeeds and @now == now
+  }
+
+  claim if succeeds { @is_aged(old self, (old self).cutoff(), @cutoff()) }
+
   if now < @now { fail :backward }
   cutoff = cutoff_at(now, @period) else {
+    proof nothing_ages_early(self, @cutoff(), exact_cutoff(now, @period))
     @now = now
     return []
   }
 
   losers = @due_by(cutoff).map(member => (member, @place(member) else never))
-  while @ledgers.oldest_time() is some(time) and time <= cutoff { @drop_entries_at(time) }
+  spec start = @cutoff()
+  spec var reached = start
+  proof nothing_ages_early(self, start, start)
+  while @ledgers.oldest_time() is some(time) and time <= cutoff {
+    invariant @now == old @now and start <= reached <= cutoff
+    invariant @is_aged(old self, start, reached)
+    decreases cutoff - reached
+
+    proof skip_quiet_ticks(old self, self, start, reached, time - 1)
+    spec just_before = self
+    @drop_entries_at(time)
+    proof aging_adds_up(old self, just_before, self, start, time - 1, time)
+    spec reached = time
+  }
+
+  proof skip_quiet_ticks(old self, self, start, reached, cutoff)
   @now = now
   losers.map(((member, before)) => Shift { member, before, after: @place(member) })
 }
@@ -215,10 +244,36 @@ pub fn Chart.remove(edit self, member: Member) -> ignorable Int? {
 // Drops the entries of the oldest time. It goes in the listing's order, so that members who get to
 // a total together stay in the order that they had.
 fn Chart.drop_entries_at(edit self, time: Int) {
-  for member in @due_by(time) { @drop_oldest(member) }
+  claim if (old self).has_none_due(time - 1) { @is_aged(old self, time - 1, time) }
+  claim @now == old @now
+
+  due = @due_by(time)
+  for done, member in due {
+    invariant @has_rules_of(old self) and @now == old @now
+    invariant every other: Member {
+      lines = (old self).lines(other)
+      identical(@lines(other), if due[..done].has(other) { lines[1..] } else { lines })
+    }
+
+    invariant @ties_follow_change(old self)
+
+    prove every other in due[..done] { other != member and (old @totals).is_above(other, member) }
+    prove @score(member) == (old self).score(member)
+    prove every other: Member {
+      @score(other) == (old self).score(other) or (old @totals).is_above(other, member)
+    }
+
+    @drop_oldest(member)
+  }
+
+  proof if (old self).has_none_due(time - 1) { one_tick_ages(old self, self, time) }
 }
 
 fn Chart.drop_oldest(edit self, member: Member) {
+  spec lines = (old self).lines(member)
+  claim lines.size == 0 or identical(@lines(member), lines[1..])
+  claim @differs_only_in(member, old self) and @ties_follow_change(old self)
+
   if @ledgers.line_count(member) > 1 {
     total = @ledgers.drop_oldest(member)
     _ = @totals.submit(member, total) catch _ { never }
@@ -290,4 +345,67 @@ spec fn Chart.differs_only_in(self, member: Member, before: Chart<Member>) -> Bo
 
 internal spec fn Chart.has_rules_of(self, other: Chart<Member>) -> Bool {
   @period == other.period and @ties == other.ties and @better == other.better
+}
+
+spec fn Chart.has_none_due(self, time: Int) -> Bool {
+  every member: Member { not @ledgers.is_due(member, time) }
+}
+
+// In a tie, those who have kept their total since `before` are above those who haven't. Otherwise
+// they're in the order that they had.
+internal spec fn Chart.ties_follow_change(self, before: Chart<Member>) -> Bool {
+  every member: Member {
+    every other: Member {
+      if @score(member) is not none and @score(member) == @score(other) {
+        (kept, they_kept) =
+          (@score(member) == before.score(member), @score(other) == before.score(other))
+        @totals.is_above(member, other)
+          == if kept != they_kept { kept } else { before.totals.is_above(member, other) }
+      }
+    }
+  }
+}
+
+// This is what `before` becomes as its cutoff goes from one time to another.
+internal spec fn Chart.is_aged(self, before: Chart<Member>, start: Int, end: Int) -> Bool {
+  @has_rules_of(before)
+    and (every member: Member {
+      identical(@lines(member), later_than(before.lines(member), end))
+    })
+    and every member: Member {
+      every other: Member {
+        if @lines(member).size > 0 and @lines(other).size > 0 {
+          @totals.is_above(member, other) == ends_above(
+            @better,
+            before.lines(member),
+            before.lines(other),
+            before.totals.is_above(member, other),
+            start,
+            end,
+          )
+        }
+      }
+    }
+}
+
+// The order of two members, worked out a tick at a time. The better total is above. In a tie, it's
+// the one that kept its total over the last tick, and otherwise the one that was above just before.
+spec fn ends_above(
+  better: Better,
+  own: [Line],
+  theirs: [Line],
+  was_above: Bool,
+  start: Int,
+  end: Int,
+) -> Bool {
+  opaque
+
+  decreases end - start
+
+  if end <= start { return was_above }
+  (total, their_total) = (total_of(later_than(own, end)), total_of(later_than(theirs, end)))
+  if total != their_total { return (total > their_total) == (better == :higher) }
+  kept = total == total_of(later_than(own, end - 1))
+  they_kept = their_total == total_of(later_than(theirs, end - 1))
+  if kept != they_kept { kept } else { ends_above(better, own, theirs, was_above, start, end - 1) }
 }

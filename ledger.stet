@@ -118,3 +118,14 @@ pub spec fn is_with_amount(lines: [Line], before: [Line], amount: Int, time: Int
       sum_at(lines, other) == sum_at(before, other) + if other == time { amount } else { 0 }
     }
 }
+
+// The lines that are left once those up to `cutoff` have gone.
+pub spec fn later_than(lines: [Line], cutoff: Int) -> [Line] {
+  opaque
+
+  claim every time: Int {
+    has_time(result, time) == (time > cutoff and has_time(lines, time))
+  }
+
+  lines.filter(line => line.time > cutoff)
+}

@@ -1,6 +1,8 @@
 // Every member's entries in a chart, and whose are the next to leave.
 
-import ./ledger { Ledger, Line, has_room, is_oldest_first, is_with_amount, total_of, volume_of }
+import ./ledger {
+  Ledger, Line, has_room, has_time, is_oldest_first, is_with_amount, total_of, volume_of,
+}
 import ./standings { Standings, has_no_repeats }
 
 pub type Ledgers<Member: Key + Copy + Owned> {
@@ -44,7 +46,14 @@ pub fn Ledgers.oldest_time(self) -> Int? {
     every line in @lines(member) { result is some(time) and time <= line.time }
   }
 
-  @oldest.top(1).first()?.score
+  claim if result is some(time) {
+    any member: Member { has_time(@lines(member), time) }
+  }
+
+  [row] = @oldest.top(1) else return none
+  prove @oldest.score(row.member) == row.score
+  prove has_time(@lines(row.member), row.score)
+  row.score
 }
 
 // The members that have a line at this time or before it.
@@ -113,6 +122,7 @@ pub spec fn Ledgers.lines(self, member: Member) -> [Line] {
   opaque
 
   claim is_oldest_first(result) and volume_of(result) < 1 << 63
+  claim result.size == 0 or has_time(result, result[0].time)
 
   ledger = @by_member.get(member) else return []
   ledger.lines()

@@ -685,6 +685,12 @@ internal spec fn Standings.are_in_order(self, members: [Member]) -> Bool {
   }
 }
 
+internal spec fn Standings.is_above(self, member: Member, other: Member) -> Bool {
+  @marks.get(member) is some(upper)
+    and @marks.get(other) is some(lower)
+    and is_listed_above(@better, upper, lower)
+}
+
 spec fn Standings.would_count(self, member: Member, score: Score) -> Bool {
   held = @score(member) else return true
   beats(@better, score, held) or (@keep == :latest and beats(@better, held, score))

@@ -16,3 +16,25 @@ pub proof fn line_is_its_times_sum(lines: [Line]) {
 
   if lines.size > 0 { line_is_its_times_sum(lines[..lines.size - 1]) }
 }
+
+pub proof fn later_cutoff_decides(lines: [Line], first: Int, second: Int) {
+  claim identical(
+    later_than(later_than(lines, first), second),
+    later_than(lines, max(first, second)),
+  )
+
+  if lines.size > 0 { later_cutoff_decides(lines[..lines.size - 1], first, second) }
+}
+
+pub proof fn oldest_line_leaves_first(lines: [Line], cutoff: Int) {
+  require is_oldest_first(lines)
+  claim if lines.size == 0 or cutoff < lines[0].time { identical(later_than(lines, cutoff), lines) }
+  claim if lines.size > 0 and cutoff == lines[0].time {
+    identical(later_than(lines, cutoff), lines[1..])
+  }
+
+  if lines.size > 0 and cutoff == lines[0].time {
+    filter_all(lines[1..], line => line.time > cutoff)
+    filter_join(lines[..1], lines[1..], line => line.time > cutoff)
+  }
+}
