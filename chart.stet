@@ -191,6 +191,21 @@ pub fn Chart.move_to(edit self, now: Int) -> ignorable List<Shift<Member>> fails
   }
 
   claim if succeeds { @is_aged(old self, (old self).cutoff(), @cutoff()) }
+  claim if succeeds {
+    every member: Member {
+      (any shift in result { shift.member == member }) == (old @ledgers).is_due(member, @cutoff())
+    }
+  }
+
+  claim if succeeds {
+    (old @totals).are_in_order(result.map(shift => shift.member))
+  }
+
+  claim if succeeds {
+    every shift in result {
+      (old self).is_at(shift.member, shift.before) and @is_at(shift.member, shift.after)
+    }
+  }
 
   if now < @now { fail :backward }
   cutoff = cutoff_at(now, @period) else {
@@ -297,6 +312,8 @@ fn Chart.entries_of(self, member: Member) -> List<Entry<Member>> {
 }
 
 fn Chart.place(self, member: Member) -> Place? {
+  claim @is_at(member, result)
+
   Place { rank: try @rank(member), total: try @score(member) }
 }
 
@@ -345,6 +362,10 @@ spec fn Chart.differs_only_in(self, member: Member, before: Chart<Member>) -> Bo
 
 internal spec fn Chart.has_rules_of(self, other: Chart<Member>) -> Bool {
   @period == other.period and @ties == other.ties and @better == other.better
+}
+
+spec fn Chart.is_at(self, member: Member, place: Place?) -> Bool {
+  place?.rank == @rank(member) and place?.total == @score(member)
 }
 
 spec fn Chart.has_none_due(self, time: Int) -> Bool {
