@@ -8,7 +8,10 @@ import ./ledger {
   oldest_line_leaves_first, total_of,
 }
 import ./ledgers { Ledgers }
-import ./standings { Better, Count, Report, Standing, Standings, Ties, without_member }
+import ./standings {
+  Better, Count, Report, Standing, Standings, Ties, like_standings_list_alike,
+  like_standings_order_alike, same_order_is_alike, without_member,
+}
 
 part proofs/chart
 
@@ -362,6 +365,14 @@ spec fn Chart.differs_only_in(self, member: Member, before: Chart<Member>) -> Bo
 
 internal spec fn Chart.has_rules_of(self, other: Chart<Member>) -> Bool {
   @period == other.period and @ties == other.ties and @better == other.better
+}
+
+// The two have the same rules, now, listing and entries, though their histories may differ.
+internal spec fn Chart.is_like(self, other: Chart<Member>) -> Bool {
+  @has_rules_of(other)
+    and @now == other.now
+    and @totals.is_like(other.totals)
+    and every member: Member { identical(@lines(member), other.lines(member)) }
 }
 
 spec fn Chart.is_at(self, member: Member, place: Place?) -> Bool {

@@ -1,6 +1,8 @@
 // This file is only here for the proofs, and the package's users can't import it. A generic
 // function is proved for the types that it's called with, so this calls each one with several.
-import ./chart { Chart, Period }
+import ./chart {
+  Chart, Period, aging_adds_up, like_charts_age_alike, like_charts_list_alike, nothing_ages_early,
+}
 import ./standings {
   Standings, like_standings_list_alike, like_standings_update_alike, next_row_goes_last,
 }
@@ -104,6 +106,32 @@ pub fn with_arrays(member: Int, score: [Int; 3]) { call_everything(member, score
 
 pub fn with_lists_of_floats(member: Int, score: List<F64>) { call_everything(member, score) }
 
+// Moving now by way of any stops leaves the same chart as one jump to the last of them.
+fn steps_match_a_jump<Member: Key + Copy + Owned>(
+  edit chart: Chart<Member>,
+  stops: [Int],
+) -> Chart<Member> {
+  claim if succeeds {
+    result.is_like(chart) and identical(result.all(), chart.all())
+  }
+
+  var jumper = copy chart
+  spec start = chart.cutoff()
+  proof nothing_ages_early(chart, start, start)
+  for stop in stops {
+    invariant chart.now >= jumper.now and chart.is_aged(jumper, start, chart.cutoff())
+
+    spec just_before = chart
+    chart.move_to(stop)
+    proof aging_adds_up(jumper, just_before, chart, start, just_before.cutoff(), chart.cutoff())
+  }
+
+  jumper.move_to(chart.now)
+  proof like_charts_age_alike(old chart, old chart, jumper, chart)
+  proof like_charts_list_alike(jumper, chart)
+  jumper
+}
+
 fn call_all_of_a_chart<Member: Key + Copy + Owned>(member: Member, period: Period?, time: Int) {
   var chart = Chart<Member>.new(period, time)
   chart.record(member, 5, time)
@@ -113,6 +141,7 @@ fn call_all_of_a_chart<Member: Key + Copy + Owned>(member: Member, period: Perio
   _ = chart.record_and_report(member, 5, time)
   chart.move_to(time)
   chart.remove(member)
+  _ = steps_match_a_jump(edit chart, [time])
 }
 
 pub fn with_a_chart_of_texts(member: Text, period: Period?, time: Int) {

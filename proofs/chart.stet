@@ -1,4 +1,4 @@
-// Lemmas that help the prover. The claims that they support are in chart.stet.
+// Lemmas that help the prover. The claims that they support are in chart.stet and proved.stet.
 part of chart
 
 // While neither of two members loses an entry, their order stands.
@@ -59,7 +59,7 @@ proof fn order_resumes(
   }
 }
 
-proof fn nothing_ages_early<Member: Key + Copy + Owned>(
+internal proof fn nothing_ages_early<Member: Key + Copy + Owned>(
   chart: Chart<Member>,
   start: Int,
   end: Int,
@@ -93,7 +93,7 @@ proof fn nothing_ages_early<Member: Key + Copy + Owned>(
   }
 }
 
-proof fn aging_adds_up<Member: Key + Copy + Owned>(
+internal proof fn aging_adds_up<Member: Key + Copy + Owned>(
   first: Chart<Member>,
   second: Chart<Member>,
   third: Chart<Member>,
@@ -177,4 +177,29 @@ proof fn one_tick_ages<Member: Key + Copy + Owned>(
     oldest_line_leaves_first(before.lines(member), time - 1)
     oldest_line_leaves_first(before.lines(member), time)
   }
+}
+
+internal proof fn like_charts_age_alike<Member: Key + Copy + Owned>(
+  chart: Chart<Member>,
+  twin: Chart<Member>,
+  aged: Chart<Member>,
+  aged_twin: Chart<Member>,
+) {
+  require chart.is_like(twin) and aged.now == aged_twin.now
+  require aged.is_aged(chart, chart.cutoff(), aged.cutoff())
+  require aged_twin.is_aged(twin, twin.cutoff(), aged_twin.cutoff())
+  claim aged.is_like(aged_twin)
+
+  like_standings_order_alike(chart.totals, twin.totals)
+  same_order_is_alike(aged.totals, aged_twin.totals)
+}
+
+internal proof fn like_charts_list_alike<Member: Key + Copy + Owned>(
+  chart: Chart<Member>,
+  twin: Chart<Member>,
+) {
+  require chart.is_like(twin)
+  claim identical(chart.all(), twin.all())
+
+  like_standings_list_alike(chart.totals, twin.totals)
 }

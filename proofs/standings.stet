@@ -265,3 +265,44 @@ internal proof fn next_row_goes_last<Member: Key + Copy + Owned, Score: Ordered 
   prove every i in 0..done { twin.listing()[i].0 != member }
   prove splits_at(twin.listing(), done, ((_, held)) => not beats(board.better, score, held))
 }
+
+// The members' scores, and which of each two is above, leave only one listing.
+internal proof fn same_order_is_alike<Member: Key + Copy + Owned>(
+  board: Standings<Member, Int>,
+  twin: Standings<Member, Int>,
+) {
+  require every member: Member { board.score(member) == twin.score(member) }
+  require every member: Member {
+    every other: Member {
+      board.is_above(member, other) == twin.is_above(member, other)
+    }
+  }
+
+  claim identical(board.listing(), twin.listing())
+
+  prove every row in board.listing() { twin.score(row.0) == row.1 and twin.listing().has(row) }
+  prove every row in twin.listing() { board.score(row.0) == row.1 and board.listing().has(row) }
+
+  same_members_sorted(
+    board.listing(),
+    twin.listing(),
+    (upper, lower) => board.is_above(upper.0, lower.0),
+  )
+}
+
+internal proof fn like_standings_order_alike<Member: Key + Copy + Owned>(
+  board: Standings<Member, Int>,
+  twin: Standings<Member, Int>,
+) {
+  require board.is_like(twin)
+  claim every member: Member {
+    every other: Member {
+      board.is_above(member, other) == twin.is_above(member, other)
+    }
+  }
+
+  prove every i in 0..board.size() {
+    identical(board.listing()[i], twin.listing()[i])
+      and board.entries()[i].member == twin.entries()[i].member
+  }
+}
