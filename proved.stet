@@ -1,10 +1,16 @@
 // This file is only here for the proofs, and the package's users can't import it. A generic
 // function is proved for the types that it's called with, so this calls each one with several.
 import ./chart {
-  Chart, Period, aging_adds_up, like_charts_age_alike, like_charts_list_alike, nothing_ages_early,
+  Chart, Period, Refusal, aging_adds_up, like_charts_age_alike, like_charts_list_alike,
+  nothing_ages_early,
+}
+import ./ledger {
+  Line, has_time, later_sums_stay, later_than, oldest_line_leaves_first, sum_at, total_of,
+  totals_go_by_times,
 }
 import ./standings {
-  Standings, like_standings_list_alike, like_standings_update_alike, next_row_goes_last,
+  Better, Standings, Ties, like_standings_list_alike, like_standings_update_alike,
+  next_row_goes_last,
 }
 
 // This covers the modules that are imported here. If it were in standings.stet, or if that had a
@@ -106,6 +112,72 @@ pub fn with_arrays(member: Int, score: [Int; 3]) { call_everything(member, score
 
 pub fn with_lists_of_floats(member: Int, score: List<F64>) { call_everything(member, score) }
 
+// A recording is a member, an amount and a time.
+type Call<Member> = record(Member, Int, Int) | report(Member, Int, Int) | move(Int) | remove(Member)
+type Outcome = accepted | too_old | refused(Refusal)
+
+fn make<Member: Key + Copy + Owned>(edit chart: Chart<Member>, call: Call<Member>) -> Outcome {
+  {
+    match call {
+      :record(member, amount, time) => if not chart.record(member, amount, time) { return :too_old }
+      :report(member, amount, time) => if chart.record_and_report(member, amount, time) is none {
+        return :too_old
+      }
+      :move(now) => chart.move_to(now)
+      :remove(member) => chart.remove(member)
+    }
+  } catch reason {
+    return :refused(reason)
+  }
+
+  :accepted
+}
+
+// Makes any calls on a new chart, and logs a member's accepted amounts since it was last removed.
+// It's listed exactly if some of those are within the period, and its total is their sum.
+fn total_is_what_was_accepted<Member: Key + Copy + Owned>(
+  period: Period?,
+  now: Int,
+  ties: Ties,
+  better: Better,
+  member: Member,
+  calls: [Call<Member>],
+) -> (Chart<Member>, List<Line>) {
+  claim if result.0.score(member) is some(total) {
+    counting = later_than(result.1, result.0.cutoff())
+    counting.size > 0 and total == total_of(counting)
+  } else {
+    every line in result.1 { line.time <= result.0.cutoff() }
+  }
+
+  var chart = Chart<Member>.new(period, now, ties, better), log = List<Line>()
+  for call in calls {
+    invariant every time: Int {
+      if time > chart.cutoff() {
+        has_time(chart.lines(member), time) == has_time(log, time)
+          and sum_at(chart.lines(member), time) == sum_at(log, time)
+      }
+    }
+
+    spec before = chart.lines(member)
+    if make(edit chart, call) != :accepted { continue }
+    match call {
+      :record(who, amount, time) | :report(who, amount, time) => if who == member {
+        log.push(Line { time, amount })
+      }
+      :remove(who) => if who == member { log.clear() }
+      :move(_) => {
+        proof later_sums_stay(before, chart.cutoff())
+      }
+    }
+  }
+
+  proof oldest_line_leaves_first(chart.lines(member), chart.cutoff())
+  proof totals_go_by_times(chart.lines(member), log, chart.cutoff())
+  prove every line in log { has_time(log, line.time) }
+  (chart, log)
+}
+
 // Moving now by way of any stops leaves the same chart as one jump to the last of them.
 fn steps_match_a_jump<Member: Key + Copy + Owned>(
   edit chart: Chart<Member>,
@@ -141,6 +213,7 @@ fn call_all_of_a_chart<Member: Key + Copy + Owned>(member: Member, period: Perio
   _ = chart.record_and_report(member, 5, time)
   chart.move_to(time)
   chart.remove(member)
+  _ = total_is_what_was_accepted(period, time, chart.ties, chart.better, member, [:move(time)])
   _ = steps_match_a_jump(edit chart, [time])
 }
 

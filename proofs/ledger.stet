@@ -38,3 +38,34 @@ pub proof fn oldest_line_leaves_first(lines: [Line], cutoff: Int) {
     filter_join(lines[..1], lines[1..], line => line.time > cutoff)
   }
 }
+
+pub proof fn later_sums_stay(lines: [Line], cutoff: Int) {
+  claim every time: Int {
+    time <= cutoff or sum_at(later_than(lines, cutoff), time) == sum_at(lines, time)
+  }
+
+  if lines.size > 0 { later_sums_stay(lines[..lines.size - 1], cutoff) }
+}
+
+proof fn total_loses_one_time(lines: [Line], time: Int) {
+  claim total_of(later_than(lines, time))
+    == total_of(later_than(lines, time - 1)) - sum_at(lines, time)
+
+  if lines.size > 0 { total_loses_one_time(lines[..lines.size - 1], time) }
+}
+
+// Adding up each time's amounts first doesn't change the total.
+pub proof fn totals_go_by_times(lines: [Line], others: [Line], cutoff: Int) {
+  require every time: Int {
+    time <= cutoff or sum_at(lines, time) == sum_at(others, time)
+  }
+
+  claim total_of(later_than(lines, cutoff)) == total_of(later_than(others, cutoff))
+  decreases Int.max_value() - cutoff
+
+  if cutoff < Int.max_value() {
+    total_loses_one_time(lines, cutoff + 1)
+    total_loses_one_time(others, cutoff + 1)
+    totals_go_by_times(lines, others, cutoff + 1)
+  }
+}
