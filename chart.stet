@@ -5,7 +5,8 @@ pub module
 
 import ./ledger {
   Line, has_room, has_time, is_oldest_first, is_with_amount, later_cutoff_decides, later_than,
-  oldest_line_leaves_first, total_of,
+  line_is_its_times_sum, is_part_of, mutual_parts_are_identical, oldest_line_leaves_first, sum_at,
+  total_of,
 }
 import ./ledgers { Ledgers }
 import ./standings {
@@ -134,7 +135,18 @@ pub fn Chart.between(self, low: Int, high: Int) -> List<Standing<Member, Int>> {
 // The entries that count, by member in the listing's order, and oldest first. Recording them in
 // this order into a new chart, with the same rules and now, restores this one.
 pub fn Chart.entries(self) -> List<Entry<Member>> {
-  @all().flat_map(row => @entries_of(row.member))
+  claim @are_entries_above(result, @size())
+
+  var entries = List<Entry<Member>>()
+  for done, row in @all() {
+    invariant @are_entries_above(entries, done)
+
+    own = @entries_of(row.member)
+    proof next_members_entries_go_last(self, entries, done, own)
+    entries.append(own)
+  }
+
+  entries
 }
 
 // Adds an amount to a member's total, for as long as `now - period < time`. A refund is negative.
@@ -310,6 +322,7 @@ fn Chart.due_by(self, time: Int) -> List<Member> {
 
 fn Chart.entries_of(self, member: Member) -> List<Entry<Member>> {
   require @has(member)
+  claim @are_entries_of(result, member)
 
   @ledgers.all_of(member).map(line => Entry { member, amount: line.amount, time: line.time })
 }
@@ -373,6 +386,47 @@ internal spec fn Chart.is_like(self, other: Chart<Member>) -> Bool {
     and @now == other.now
     and @totals.is_like(other.totals)
     and every member: Member { identical(@lines(member), other.lines(member)) }
+}
+
+spec fn Chart.are_entries_of(self, entries: [Entry<Member>], member: Member) -> Bool {
+  entries.size == @lines(member).size and every i, line in @lines(member) {
+    entries[i].member == member
+      and entries[i].amount == line.amount
+      and entries[i].time == line.time
+  }
+}
+
+// These are all the entries of the first `count` members, in the listing's order and oldest first.
+internal spec fn Chart.are_entries_above(self, entries: [Entry<Member>], count: Int) -> Bool {
+  0 <= count <= @size()
+    and (every member: Member {
+      every time: Int {
+        has_entry(entries, member, time)
+          == (has_time(@lines(member), time)
+            and any i in 0..count { @totals.listing()[i].0 == member })
+      }
+    })
+    and (every entry in entries {
+      has_entry(entries, entry.member, entry.time)
+        and entry.amount == sum_at(@lines(entry.member), entry.time)
+    })
+    and every j in 0..entries.size {
+      every i in 0..j {
+        if entries[i].member == entries[j].member {
+          entries[i].time < entries[j].time
+        } else {
+          @totals.is_above(entries[i].member, entries[j].member)
+        }
+      }
+    }
+}
+
+internal spec fn has_entry<Member: Key>(
+  entries: [Entry<Member>],
+  member: Member,
+  time: Int,
+) -> Bool {
+  any entry in entries { entry.member == member and entry.time == time }
 }
 
 spec fn Chart.is_at(self, member: Member, place: Place?) -> Bool {

@@ -129,3 +129,12 @@ pub spec fn later_than(lines: [Line], cutoff: Int) -> [Line] {
 
   lines.filter(line => line.time > cutoff)
 }
+
+// Each time that's in the part is in the whole, with the same amount.
+pub spec fn is_part_of(part: [Line], whole: [Line]) -> Bool {
+  every time: Int {
+    if has_time(part, time) {
+      has_time(whole, time) and sum_at(part, time) == sum_at(whole, time)
+    }
+  }
+}

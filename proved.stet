@@ -1,12 +1,12 @@
 // This file is only here for the proofs, and the package's users can't import it. A generic
 // function is proved for the types that it's called with, so this calls each one with several.
 import ./chart {
-  Chart, Period, Refusal, aging_adds_up, like_charts_age_alike, like_charts_list_alike,
-  nothing_ages_early,
+  Chart, Period, Refusal, aging_adds_up, all_entries_restore_it, next_entry_restores_more,
+  like_charts_age_alike, like_charts_list_alike, nothing_ages_early,
 }
 import ./ledger {
-  Line, has_time, later_sums_stay, later_than, oldest_line_leaves_first, sum_at, total_of,
-  totals_go_by_times,
+  Line, has_time, later_sums_stay, later_than, oldest_line_leaves_first, part_has_room, sum_at,
+  total_of, totals_go_by_times,
 }
 import ./standings {
   Better, Standings, Ties, like_standings_list_alike, like_standings_update_alike,
@@ -204,6 +204,25 @@ fn steps_match_a_jump<Member: Key + Copy + Owned>(
   jumper
 }
 
+// This is README.md's way to get a saved chart back.
+fn restored<Member: Key + Copy + Owned>(chart: Chart<Member>) -> Chart<Member> {
+  claim succeeds and chart.is_like(result)
+
+  var twin = Chart<Member>.new(chart.period, chart.now, chart.ties, chart.better)
+  entries = chart.entries()
+  for done, entry in entries {
+    invariant twin.is_restored_up_to(chart, entries[..done])
+
+    proof part_has_room(twin.lines(entry.member), chart.lines(entry.member), entry.time)
+    spec before = twin
+    twin.record(entry.member, entry.amount, entry.time)
+    proof next_entry_restores_more(chart, entries, done, before, twin)
+  }
+
+  proof all_entries_restore_it(chart, entries, twin)
+  twin
+}
+
 fn call_all_of_a_chart<Member: Key + Copy + Owned>(member: Member, period: Period?, time: Int) {
   var chart = Chart<Member>.new(period, time)
   chart.record(member, 5, time)
@@ -214,6 +233,7 @@ fn call_all_of_a_chart<Member: Key + Copy + Owned>(member: Member, period: Perio
   chart.move_to(time)
   chart.remove(member)
   _ = total_is_what_was_accepted(period, time, chart.ties, chart.better, member, [:move(time)])
+  _ = restored(chart)
   _ = steps_match_a_jump(edit chart, [time])
 }
 

@@ -203,3 +203,102 @@ internal proof fn like_charts_list_alike<Member: Key + Copy + Owned>(
 
   like_standings_list_alike(chart.totals, twin.totals)
 }
+
+proof fn next_members_entries_go_last<Member: Key + Copy + Owned>(
+  chart: Chart<Member>,
+  entries: [Entry<Member>],
+  done: Int,
+  own: [Entry<Member>],
+) {
+  require 0 <= done < chart.size() and chart.are_entries_above(entries, done)
+  require chart.are_entries_of(own, chart.totals.listing()[done].0)
+  claim chart.are_entries_above(entries + own, done + 1)
+
+  next = chart.totals.listing()[done].0
+  line_is_its_times_sum(chart.lines(next))
+  prove every entry in entries {
+    entry.member != next and chart.totals.is_above(entry.member, next)
+  }
+
+  prove every member: Member {
+    every time: Int {
+      has_entry(own, member, time) == (member == next and has_time(chart.lines(next), time))
+    }
+  }
+
+  prove every member: Member {
+    every time: Int {
+      has_entry(entries + own, member, time)
+        == (has_entry(entries, member, time) or has_entry(own, member, time))
+    }
+  }
+}
+
+// This has just these of the chart's entries, and its ties are in the chart's order.
+internal spec fn Chart.is_restored_up_to(
+  self,
+  chart: Chart<Member>,
+  entries: [Entry<Member>],
+) -> Bool {
+  @has_rules_of(chart)
+    and @now == chart.now
+    and (every member: Member { is_part_of(@lines(member), chart.lines(member)) })
+    and (every member: Member {
+      every time: Int {
+        has_time(@lines(member), time) == has_entry(entries, member, time)
+      }
+    })
+    and every member: Member {
+      every other: Member {
+        if @score(member) is not none and @score(member) == @score(other) {
+          @totals.is_above(member, other) == chart.totals.is_above(member, other)
+        }
+      }
+    }
+}
+
+internal proof fn next_entry_restores_more<Member: Key + Copy + Owned>(
+  chart: Chart<Member>,
+  entries: [Entry<Member>],
+  done: Int,
+  before: Chart<Member>,
+  twin: Chart<Member>,
+) {
+  require chart.are_entries_above(entries, chart.size()) and 0 <= done < entries.size
+  require before.is_restored_up_to(chart, entries[..done])
+  require twin.follows_recording(
+    before,
+    entries[done].member,
+    entries[done].amount,
+    entries[done].time,
+  )
+  claim twin.is_restored_up_to(chart, entries[..done + 1])
+
+  next = entries[done]
+  prove not has_time(before.lines(next.member), next.time)
+  prove every other: Member {
+    before.lines(other).size == 0
+      or other == next.member
+      or chart.totals.is_above(other, next.member)
+  }
+}
+
+internal proof fn all_entries_restore_it<Member: Key + Copy + Owned>(
+  chart: Chart<Member>,
+  entries: [Entry<Member>],
+  twin: Chart<Member>,
+) {
+  require chart.are_entries_above(entries, chart.size()) and twin.is_restored_up_to(chart, entries)
+  claim chart.is_like(twin)
+
+  prove every member: Member {
+    chart.lines(member).size == 0
+      or any i in 0..chart.size() { chart.totals.listing()[i].0 == member }
+  }
+
+  prove every member: Member { identical(chart.lines(member), twin.lines(member)) } by {
+    mutual_parts_are_identical(chart.lines(member), twin.lines(member))
+  }
+
+  same_order_is_alike(chart.totals, twin.totals)
+}

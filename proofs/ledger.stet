@@ -69,3 +69,44 @@ pub proof fn totals_go_by_times(lines: [Line], others: [Line], cutoff: Int) {
     totals_go_by_times(lines, others, cutoff + 1)
   }
 }
+
+proof fn whole_has_parts_lines(part: [Line], whole: [Line]) {
+  require is_oldest_first(part) and is_oldest_first(whole) and is_part_of(part, whole)
+  claim every line in part { whole.has(line) }
+
+  line_is_its_times_sum(part)
+  line_is_its_times_sum(whole)
+}
+
+pub proof fn mutual_parts_are_identical(lines: [Line], others: [Line]) {
+  require is_oldest_first(lines) and is_oldest_first(others)
+  require is_part_of(lines, others) and is_part_of(others, lines)
+  claim identical(lines, others)
+
+  whole_has_parts_lines(lines, others)
+  whole_has_parts_lines(others, lines)
+  same_members_sorted(lines, others, (line, other) => line.time < other.time)
+}
+
+proof fn fewer_lines_have_less_volume(part: [Line], whole: [Line]) {
+  require is_oldest_first(part) and every line in part { whole.has(line) }
+  claim volume_of(part) <= volume_of(whole)
+  decreases part.size
+
+  if part.last() is some(last) and whole.find(last) is some(at) {
+    fewer_lines_have_less_volume(part[..part.size - 1], whole.without(at))
+  }
+}
+
+// If a whole ledger fits, then a part of it has room for any line that it lacks.
+pub proof fn part_has_room(part: [Line], whole: [Line], time: Int) {
+  require is_oldest_first(part) and is_oldest_first(whole) and is_part_of(part, whole)
+  require volume_of(whole) < 1 << 63 and has_time(whole, time) and not has_time(part, time)
+  claim has_room(part, sum_at(whole, time), time)
+
+  whole_has_parts_lines(part, whole)
+  line_is_its_times_sum(whole)
+  if whole.find_where(line => line.time == time) is some(at) {
+    fewer_lines_have_less_volume(part, whole.without(at))
+  }
+}
