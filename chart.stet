@@ -11,7 +11,7 @@ import ./ledger {
 import ./ledgers { Ledgers }
 import ./standings {
   Better, Count, Report, Standing, Standings, Ties, like_standings_list_alike,
-  like_standings_order_alike, same_order_is_alike, without_member,
+  like_standings_order_alike, like_standings_update_alike, same_order_is_alike, without_member,
 }
 
 part proofs/chart

@@ -2,7 +2,7 @@
 // function is proved for the types that it's called with, so this calls each one with several.
 import ./chart {
   Chart, Period, Refusal, aging_adds_up, all_entries_restore_it, next_entry_restores_more,
-  like_charts_age_alike, like_charts_list_alike, nothing_ages_early,
+  like_charts_age_alike, like_charts_list_alike, like_charts_record_alike, nothing_ages_early,
 }
 import ./ledger {
   Line, has_time, later_sums_stay, later_than, oldest_line_leaves_first, part_has_room, sum_at,
@@ -204,6 +204,48 @@ fn steps_match_a_jump<Member: Key + Copy + Owned>(
   jumper
 }
 
+// A chart that's restored from `entries()` has the old one's listing and entries, and still does
+// after both have been given any further calls. It accepts and refuses the same ones.
+fn restoring_loses_nothing<Member: Key + Copy + Owned>(
+  edit chart: Chart<Member>,
+  calls: [Call<Member>],
+) -> (Chart<Member>, Bool) {
+  claim succeeds and chart.is_like(result.0) and identical(chart.all(), result.0.all()) and result.1
+
+  var twin = restored(chart), outcomes_agree = true
+  for call in calls {
+    // Their arrival numbers differ, but no call depends on those.
+    invariant chart.is_like(twin) and outcomes_agree
+
+    if not make_on_both(edit chart, edit twin, call) { outcomes_agree = false }
+  }
+
+  proof like_charts_list_alike(chart, twin)
+  (twin, outcomes_agree)
+}
+
+// Returns whether the call had the same outcome on both.
+fn make_on_both<Member: Key + Copy + Owned>(
+  edit chart: Chart<Member>,
+  edit twin: Chart<Member>,
+  call: Call<Member>,
+) -> Bool {
+  claim if (old chart).is_like(old twin) { result and chart.is_like(twin) }
+
+  outcome = make(edit chart, call)
+  twins_outcome = make(edit twin, call)
+  proof if (old chart).is_like(old twin) and outcome == :accepted {
+    match call {
+      :record(member, amount, time) | :report(member, amount, time) =>
+        like_charts_record_alike(old chart, old twin, chart, twin, member, amount, time)
+      :move(_) => like_charts_age_alike(old chart, old twin, chart, twin)
+      :remove(_) => {}
+    }
+  }
+
+  outcome == twins_outcome
+}
+
 // This is README.md's way to get a saved chart back.
 fn restored<Member: Key + Copy + Owned>(chart: Chart<Member>) -> Chart<Member> {
   claim succeeds and chart.is_like(result)
@@ -233,7 +275,7 @@ fn call_all_of_a_chart<Member: Key + Copy + Owned>(member: Member, period: Perio
   chart.move_to(time)
   chart.remove(member)
   _ = total_is_what_was_accepted(period, time, chart.ties, chart.better, member, [:move(time)])
-  _ = restored(chart)
+  _ = restoring_loses_nothing(edit chart, [:move(time)])
   _ = steps_match_a_jump(edit chart, [time])
 }
 

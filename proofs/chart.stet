@@ -302,3 +302,23 @@ internal proof fn all_entries_restore_it<Member: Key + Copy + Owned>(
 
   same_order_is_alike(chart.totals, twin.totals)
 }
+
+internal proof fn like_charts_record_alike<Member: Key + Copy + Owned>(
+  chart: Chart<Member>,
+  twin: Chart<Member>,
+  after: Chart<Member>,
+  twin_after: Chart<Member>,
+  member: Member,
+  amount: Int,
+  time: Int,
+) {
+  require chart.is_like(twin)
+  require after.follows_recording(chart, member, amount, time)
+  require twin_after.follows_recording(twin, member, amount, time)
+  claim after.is_like(twin_after)
+
+  mutual_parts_are_identical(after.lines(member), twin_after.lines(member))
+  if after.score(member) is some(total) {
+    like_standings_update_alike(chart.totals, twin.totals, member, total)
+  }
+}
