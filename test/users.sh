@@ -43,6 +43,7 @@ END
 
 cat > src/main.stet << 'END'
 import acme/standings { Standings }
+import acme/standings/chart { Chart }
 
 // A careful user asks for this, and it mustn't bring the package's proofs with it.
 must only panic explicitly
@@ -76,7 +77,31 @@ fn try_scores<Score: Ordered + Copy + Owned>(name: Str, low: Score, middle: Scor
   Console.print("{name}: {passed} {was_removed} {is_found} {shown.join(" ")}")
 }
 
+data Page { site: Text, number: Int }
+
+fn try_chart() {
+  (home, shop) = (Page { site: "home", number: 1 }, Page { site: "shop", number: 2 })
+  var hits = Chart<Page>.new(period: 60, now: 30, ties: :first_come)
+  hits.record(home, 5, 10)
+  hits.record(home, 1, 30)
+  passed = hits.record_and_report(shop, 7, 20)?.passed == [home]
+  is_found = hits.size() == 2 and hits.has(home) and hits.score(home) == 6 and hits.rank(home) == 2
+  listings = [
+    hits.all(),
+    hits.top(1),
+    hits.top_with_ties(1),
+    hits.page(1, 1),
+    hits.around(home, 1, 1) else [],
+    hits.between(0, 6),
+  ]
+
+  shown = listings.map(rows => rows.map(row => row.member.site).join("+")).join(" ")
+  has_aged = hits.move_to(80).size == 2 and hits.entries().size == 1 and hits.remove(home) == 1
+  Console.print("chart: {passed} {is_found} {has_aged} {shown}")
+}
+
 fn main() {
+  try_chart()
   try_scores<Usd>("Decimal", -0.01, 9.99, 10.00)
   try_scores(
     "record",
@@ -93,9 +118,12 @@ fn main() {
 }
 END
 
-for name in Decimal record Duration list 'list of floats' tuple Text; do
-  echo "$name: bca true true 1d2b2c3a 1d2b 1d2b2c 2c 2c3a 2b2c3a"
-done | expect_output
+{
+  echo 'chart: true true true shop+home shop shop home shop+home home'
+  for name in Decimal record Duration list 'list of floats' tuple Text; do
+    echo "$name: bca true true 1d2b2c3a 1d2b 1d2b2c 2c 2c3a 2b2c3a"
+  done
+} | expect_output
 
 # A release that had repeated the package's proofs would have saved the longest of them.
 if [ -e proofs/found ]; then
@@ -105,6 +133,7 @@ fi
 
 cat > src/main.stet << 'END'
 import acme/standings { Standings }
+import acme/standings/chart { Chart }
 
 // A claim that relies on the package has its proofs repeated, for this program's types.
 fn podium<Score: Ordered + Copy + Owned>(scores: [Score]) -> List<Int> {
@@ -115,11 +144,26 @@ fn podium<Score: Ordered + Copy + Owned>(scores: [Score]) -> List<Int> {
   board.top(3).map(row => row.member)
 }
 
+data Page { site: Text, number: Int }
+
+fn busiest(pages: [Page]) -> List<Int> {
+  claim if succeeds { result.size <= 3 }
+
+  var hits = Chart<Page>.new(period: 3, now: 0)
+  for time, page in pages {
+    hits.move_to(time)
+    hits.record(page, 1, time)
+  }
+
+  hits.top(3).map(row => row.member.number)
+}
+
 fn main() {
+  pages = busiest([1, 1, 2, 3, 3].map(number => Page { site: "home", number }))
   medals = podium<[Int; 3]>([[0, 9, 9], [1, 0, 0], [1, 0, 2], [0, 0, 1]])
   jumps = podium<List<F32>>([[8.5], [8.5, 7.0], [7.5, 7.5], [9.0]])
-  Console.print("{medals} {jumps}")
+  Console.print("{medals} {jumps} {pages}")
 }
 END
 
-echo '[2, 1, 0] [3, 1, 0]' | expect_output
+echo '[2, 1, 0] [3, 1, 0] [3, 2]' | expect_output
