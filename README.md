@@ -116,11 +116,21 @@ A call on a chart takes logarithmic time, and at most that again for each entry 
 - The trees beneath the standings stay balanced, and a balanced tree of n items is at most 2.41 log2(n + 1) deep. That a call only walks down them a few times is tested, and not proved.
 - No index, lookup or sum goes wrong, however large a count you pass. The counts of members and of updates are checked at run time, against limits of 2^56 and 2^63, and so are the stack's depth and that a count you pass isn't negative.
 
-The proofs are checked for Text members with Int or F64 scores, and for Int members with Text, `(Int, Int)`, `[Int; 3]` or `List<F64>` scores (proved.stet). The bound on depth is checked for a tree of Ints, and a tree's shape doesn't depend on its items. Other types run the same code, but aren't proved here. If a claim of your own relies on the package, your release repeats the proofs that it needs for your types. That has worked for each type that we tried but `List<List<F64>>`, where such a claim has to be a `tested claim`.
+Of a chart:
+- After any calls, a member's total is exactly the sum of its accepted amounts within the period, since it was last removed. It has a total exactly when there's such an amount.
+- Moving now in one jump leaves the same listing and entries, order of ties included, as moving it there in any smaller steps. That order is the one that you get by applying the rule above a tick at a time.
+- `entries()` has every entry once, in the order given above. Recording them into a new chart is never refused, and gives the same listing and entries. The two then accept and refuse the same calls, and still have the same listing and entries after any that both are given.
+- A move reports exactly the members that lost an entry, each once and in the order listed before, with their ranks and totals from before and after.
+- A call is refused, or a recording is too old, exactly when the rules above say so, and then nothing changes. Any other recording lists the member as submitting its new total would. Recording or removing changes nobody else's entries.
+- No sum of amounts or difference of times overflows.
+
+The proofs are checked for Text members with Int or F64 scores, and for Int members with Text, `(Int, Int)`, `[Int; 3]` or `List<F64>` scores (proved.stet). A chart's are checked for Text and Int members. The bound on depth is checked for a tree of Ints, and a tree's shape doesn't depend on its items. Other types run the same code, but aren't proved here. If a claim of your own relies on the package, your release repeats the proofs that it needs for your types. That has worked for each type that we tried but `List<List<F64>>`, where such a claim has to be a `tested claim`.
 
 ## What's only tested
-- That each call's work is logarithmic, plus its rows. test/growth.py counts it on 500 and on 32,000 members, with and without a huge tie, and test/million.stet has loose limits on the real time.
-- That rebuilt standings also give the old ones' reports, and their answers to the other queries.
-- That a program which adds the package releases and runs, both with the example above and with Decimal, record, Duration, list, tuple and Text scores, and when it has a claim that relies on the package (test/users.sh).
+- That each call's work grows as Speed says. test/growth.py counts it on 500 and on 32,000 members or entries, with and without a huge tie, and test/million.stet has loose limits on the real time.
+- That a chart's memory follows its entries (test/memory.py).
+- That rebuilt standings and restored charts also give the old ones' reports, and their answers to the other queries.
+- A chart's queries, and the report of a recording. It gets those from proved standings of its totals, but handing them on is only tested.
+- That a program which adds the package releases and runs, with the examples above, with Decimal, record, Duration, list, tuple and Text scores, with a chart of records, and when it has a claim that relies on the package (test/users.sh).
 
-Every call is also compared with a slow model on generated histories (tests/model.tests).
+Every call on standings is also compared with a slow model on generated histories (tests/model.tests), and so are a chart's changes, reports, ranks, listing and entries (tests/chart_model.tests).
