@@ -139,6 +139,7 @@ pub fn Chart.entries(self) -> List<Entry<Member>> {
 
   var entries = List<Entry<Member>>()
   for done, row in @all() {
+    // So far, it has the entries of everyone above this row.
     invariant @are_entries_above(entries, done)
 
     own = @entries_of(row.member)
@@ -232,12 +233,15 @@ pub fn Chart.move_to(edit self, now: Int) -> ignorable List<Shift<Member>> fails
   losers = @due_by(cutoff).map(member => (member, @place(member) else never))
   spec start = @cutoff()
   spec var reached = start
+
+  // Each time around, the chart is as it would be if its cutoff had got to `reached` tick by tick.
   proof nothing_ages_early(self, start, start)
   while @ledgers.oldest_time() is some(time) and time <= cutoff {
     invariant @now == old @now and start <= reached <= cutoff
     invariant @is_aged(old self, start, reached)
     decreases cutoff - reached
 
+    // The ticks that are jumped over have no entries, so they would have changed nothing.
     proof skip_quiet_ticks(old self, self, start, reached, time - 1)
     spec just_before = self
     @drop_entries_at(time)
@@ -260,8 +264,7 @@ pub fn Chart.remove(edit self, member: Member) -> ignorable Int? {
   @ledgers.remove(member)
   total = @totals.remove(member)
 
-  // A hash table doesn't shrink by itself. By now, enough removals have been made to share the
-  // cost.
+  // A hash table doesn't shrink by itself. The removals that got it this empty share the cost.
   if @size() < @peak_size / 4 {
     @ledgers.shrink_to_fit()
     @totals.shrink_to_fit()

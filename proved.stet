@@ -191,6 +191,7 @@ fn steps_match_a_jump<Member: Key + Copy + Owned>(
   spec start = chart.cutoff()
   proof nothing_ages_early(chart, start, start)
   for stop in stops {
+    // The steps so far have done what one move would.
     invariant chart.now >= jumper.now and chart.is_aged(jumper, start, chart.cutoff())
 
     spec just_before = chart

@@ -52,9 +52,6 @@ proof fn order_resumes(
 
   if middle < end {
     later_cutoff_decides(own, middle, end)
-    later_cutoff_decides(own, middle, end - 1)
-    later_cutoff_decides(theirs, middle, end)
-    later_cutoff_decides(theirs, middle, end - 1)
     order_resumes(better, own, theirs, was_above, start, middle, end - 1)
   }
 }

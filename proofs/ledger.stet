@@ -75,7 +75,6 @@ proof fn whole_has_parts_lines(part: [Line], whole: [Line]) {
   claim every line in part { whole.has(line) }
 
   line_is_its_times_sum(part)
-  line_is_its_times_sum(whole)
 }
 
 pub proof fn mutual_parts_are_identical(lines: [Line], others: [Line]) {
@@ -85,7 +84,6 @@ pub proof fn mutual_parts_are_identical(lines: [Line], others: [Line]) {
 
   whole_has_parts_lines(lines, others)
   whole_has_parts_lines(others, lines)
-  same_members_sorted(lines, others, (line, other) => line.time < other.time)
 }
 
 proof fn fewer_lines_have_less_volume(part: [Line], whole: [Line]) {
@@ -105,7 +103,6 @@ pub proof fn part_has_room(part: [Line], whole: [Line], time: Int) {
   claim has_room(part, sum_at(whole, time), time)
 
   whole_has_parts_lines(part, whole)
-  line_is_its_times_sum(whole)
   if whole.find_where(line => line.time == time) is some(at) {
     fewer_lines_have_less_volume(part, whole.without(at))
   }
