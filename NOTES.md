@@ -1,7 +1,8 @@
 # Notes
 
 ## Open questions
-- **May a chart's call be logarithmic only on average?** It is today. Members are found by hash tables, which have to grow now and then, as in ordinary standings. For memory to follow the entries, a chart also shrinks them once three quarters of its members have gone. The one call that does either takes time for every member. Without the shrinking, a chart would keep the tables of its busiest day.
+- **What should a rename do if the new name is another member's?** The ticket doesn't say. Today it fails with `NameTaken` and changes nothing, since replacing or merging the two would change the other member's score, against rule 1. A user who wants to replace that member removes it first.
+- **Does renaming a member to its own name count as a rename?** Today it doesn't. Like a repeated score, it changes nothing and returns false, and isn't a failure.
 
 ## Rules that must always hold
 1. I'm listed once, with the score that counts: my latest or my best, as was chosen, or my total in a chart. Nobody else's update changes it.
@@ -11,18 +12,20 @@
 5. A top list that includes ties never cuts a tied group apart.
 6. A band of scores has everyone within it and nobody else, and my neighborhood has the members right next to me.
 7. A score that can't be compared, such as NaN, is refused and changes nothing.
-8. A call takes logarithmic time, plus time for each row or member that it returns. On a chart it takes at most logarithmic time for each entry or member that it drops or returns, however many ticks pass.
+8. A call takes logarithmic time, plus time for each row or member that it returns. On a chart it takes at most logarithmic time for each entry or member that it drops or returns, however many ticks pass. A rename takes logarithmic time, however many entries the member has and however large its tie is. Logarithmic on average is enough, so a hash table may grow or shrink now and then.
 9. Standings that are rebuilt from `all()` with the same rules go on exactly as the old ones would.
+10. Once I'm renamed, I have the score, the rank and the place in the listing that I had just before, and in a chart my entries. Whoever uses my old name next is a newcomer.
+11. From then on, my new name gets the answers that my old one would have got. The other rules follow me through a rename.
 
 In a chart:
 
-10. My total is exactly the sum of my accepted amounts with now − period < time ≤ now, since I was last removed. I'm listed exactly while I have such an entry, even a zero.
-11. Moving now in one jump leaves the same chart, order of ties included, as moving it there in any smaller steps.
-12. A chart that's restored from `entries()`, with the same rules and now, goes on exactly as the old one would.
-13. Entries leave in order of time, and those of one time leave together. If that changes my total, I get to the new one after those who keep it. Members that get there together stay in the order they had just before.
-14. A move reports each member that lost an entry, once, in the order listed before the move, with its rank and total before and after the whole move.
-15. A time after now, a move backward, and a recording that would take my entries over 2^63 − 1, signs ignored, are each refused in their own way, and change nothing. A recording that's too old changes nothing either, and isn't a failure.
-16. Memory follows the entries that count, and not the number of recordings or removals ever made.
+12. My total is exactly the sum of my accepted amounts with now − period < time ≤ now, since I was last removed. I'm listed exactly while I have such an entry, even a zero.
+13. Moving now in one jump leaves the same chart, order of ties included, as moving it there in any smaller steps.
+14. A chart that's restored from `entries()`, with the same rules and now, goes on exactly as the old one would.
+15. Entries leave in order of time, and those of one time leave together. If that changes my total, I get to the new one after those who keep it. Members that get there together stay in the order they had just before.
+16. A move reports each member that lost an entry, once, in the order listed before the move, with its rank and total before and after the whole move.
+17. A time after now, a move backward, and a recording that would take my entries over 2^63 − 1, signs ignored, are each refused in their own way, and change nothing. A recording that's too old changes nothing either, and isn't a failure.
+18. Memory follows the entries that count, and not the number of recordings, removals or renames ever made.
 
 ## Other rules
 - Sharing a rank isn't passing. A leader that drops into a tie reports nobody, though the runner-up becomes joint first.
@@ -36,3 +39,4 @@ In a chart:
 - 0.0 and -0.0 tie, and the infinities are ordinary scores.
 - A recording's time is looked at before its amount, so one that's too old or after now is never refused as too large.
 - The limit of 2^63 − 1 applies after an amount has been added to its time's entry, so even −2^63 can be accepted against a positive one.
+- A rename's old name is looked at before its new one, so renaming someone who isn't a member is never refused.
