@@ -29,6 +29,15 @@ Incomparable is Shown {
   }
 }
 
+// A member can't be given another's name, since one of the two would lose its score.
+pub data NameTaken {}
+
+NameTaken is Shown {
+  fn text(self) -> Text {
+    "a member can't be renamed, as another member has the new name"
+  }
+}
+
 // One row of a listing.
 pub data Standing<Member, Score> { rank: Int, member: Member, score: Score }
 
@@ -319,6 +328,21 @@ pub fn Standings.remove(edit self, member: Member) -> ignorable Score? {
   }
 
   mark.score
+}
+
+// Gives a member a new name. It keeps its score and its place. Returns whether it was renamed,
+// which it isn't if it's not a member, or if the two names are the same.
+pub fn Standings.rename(edit self, member: Member, new_name: Member) -> ignorable Bool
+    fails NameTaken {
+  if not @has(member) or new_name == member { return false }
+  if @has(new_name) { fail NameTaken {} }
+
+  mark = @marks.swap_remove(member) else never
+  position = @better.position_for(mark, @order)
+  _ = @order.remove(position)
+  @order.insert(position, Entry { member: new_name, mark })
+  @marks[new_name] = mark
+  true
 }
 
 // Puts some of the members in the order they're listed.

@@ -175,3 +175,69 @@ test "a score that doesn't count overtakes nobody" {
   expect board.submit_and_report("ann", 1)
     == Report { counted: false, old_rank: 1, rank: 1, passed: [], fell_behind: [] }
 }
+
+fn Standings.given(self, scores: [(Member, Score)]) -> Standings<Member, Score> {
+  var board = copy self
+  for (member, score) in scores { board.submit(member, score) }
+  board
+}
+
+fn scored(board: Standings<Text, Int>) -> Text {
+  board.all().map(row => "{row.rank} {row.member} {row.score}").join(", ")
+}
+
+test "a renamed member keeps its place in the middle of a tie" {
+  var board = Standings<Text, Int>.new(:latest, :first_come)
+    .given([("Ann", 7), ("Bo", 7), ("Cy", 7), ("Di", 9)])
+  expect board.rename("Bo", "Zed")
+  expect scored(board) == "1 Di 9, 2 Ann 7, 3 Zed 7, 4 Cy 7"
+  expect board.rank("Bo") is none and board.size() == 4
+  expect board.rename("Zed", "Bo")
+  expect scored(board) == "1 Di 9, 2 Ann 7, 3 Bo 7, 4 Cy 7"
+}
+
+test "a renamed member's best lap still stands" {
+  var laps = Standings<Text, Int>.new(:best, :shared_without_gaps, :lower)
+    .given([("Ann", 50), ("Bo", 60), ("Cy", 60)])
+  expect laps.rename("Ann", "Eve")
+  expect not laps.submit("Eve", 55)
+  expect laps.submit_and_report("Cy", 40)
+    == Report { counted: true, old_rank: 2, rank: 1, passed: ["Eve", "Bo"], fell_behind: [] }
+  expect scored(laps) == "1 Cy 40, 2 Eve 50, 3 Bo 60"
+}
+
+test "whoever uses the old name next is a newcomer" {
+  var board = Standings<Text, Int>.new(:latest).given([("Ann", 5), ("Bo", 3)])
+  expect board.rename("Ann", "Eve")
+  expect board.submit_and_report("Ann", 5)
+    == Report { counted: true, old_rank: none, rank: 1, passed: ["Bo"], fell_behind: [] }
+  expect scored(board) == "1 Eve 5, 1 Ann 5, 3 Bo 3"
+}
+
+test "renaming someone who isn't a member changes nothing, whatever the new name is" {
+  var board = Standings<Text, Int>.new(:latest).given([("Ann", 5)])
+  expect not board.rename("Bo", each("Cy", "Bo", "Ann"))
+  expect scored(board) == "1 Ann 5"
+}
+
+test "renaming a member to its own name changes nothing" {
+  var board = contest()
+  expect not board.rename("bo", "bo")
+  expect board.all() == contest().all()
+}
+
+test "another member's name is refused until that member has gone" {
+  var board = contest()
+  expect board.rename("bo", "ann") fails NameTaken {}
+  expect board.all() == contest().all()
+  board.remove("ann")
+  expect board.rename("bo", "ann")
+  expect scored(board) == "1 ann 7, 1 cy 7, 3 di 5"
+}
+
+test "a name is any value of the members' type, even none or an empty text" {
+  var board = Standings<Text?, Int>.new(:latest)
+  board.submit("Ann", 5)
+  expect board.rename("Ann", none) and board.score(none) == 5
+  expect board.rename(none, "") and board.score("") == 5 and board.size() == 1
+}

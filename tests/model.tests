@@ -1,11 +1,11 @@
 // Compares the package with a slow model that's written from SPEC.md, and shares no code with it.
 import random
-import standings { Better, Keep, Report, Standing, Standings, Ties }
+import standings { Better, Keep, NameTaken, Report, Standing, Standings, Ties }
 
 // There are few members and scores, so that updates and ties are common.
 type Member = Int where 0 <= it < 8
 type Score = Int where 0 <= it < 5
-type Step = submit(Member, Score) | report(Member, Score) | remove(Member)
+type Step = submit(Member, Score) | report(Member, Score) | remove(Member) | rename(Member, Member)
 
 // The scores are in the order that they were reached.
 type Model { keep: Keep, ties: Ties, better: Better, scores: List<(Int, Int)> = [] }
@@ -50,6 +50,13 @@ fn Model.submit(edit self, member: Int, score: Int) -> Bool {
   true
 }
 
+// Returns none if two members would then have the same name.
+fn Model.renamed(self, member: Int, new_name: Int) -> Model? {
+  scores = @scores.map(((who, score)) => (if who == member { new_name } else { who }, score))
+  if scores.count(((who, _)) => who == new_name) > 1 { return none }
+  Model { ..self, scores }
+}
+
 fn Model.outranks(self, member: Int, other: Int) -> Bool {
   @rank(member) is some(own) and @rank(other) is some(theirs) and own < theirs
 }
@@ -75,6 +82,15 @@ fn Model.submit_and_report(edit self, member: Int, score: Int) -> Report<Int> {
   }
 }
 
+fn rename_both(edit board: Standings<Int, Int>, edit model: Model, member: Int, new_name: Int) {
+  if model.renamed(member, new_name) is some(renamed) {
+    expect board.rename(member, new_name) == (renamed != model)
+    model = renamed
+  } else {
+    expect board.rename(member, new_name) fails NameTaken {}
+  }
+}
+
 fn take_step(edit board: Standings<Int, Int>, edit model: Model, step: Step) {
   match step {
     :submit(member, score) => expect board.submit(member, score) == model.submit(member, score)
@@ -82,6 +98,7 @@ fn take_step(edit board: Standings<Int, Int>, edit model: Model, step: Step) {
       expect board.submit_and_report(member, score) == model.submit_and_report(member, score)
     }
     :remove(member) => expect board.remove(member) == model.remove(member)
+    :rename(member, new_name) => rename_both(edit board, edit model, member, new_name)
   }
 }
 
@@ -171,6 +188,8 @@ test "a long contest that's rebuilt now and then agrees with the model, under ev
       } else {
         expect board.submit_and_report(member, score) == model.submit_and_report(member, score)
       }
+
+      rename_both(edit board, edit model, rng.below(60), rng.below(60))
     }
 
     expect board.all() == model.rows()
