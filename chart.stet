@@ -10,7 +10,7 @@ import ./ledger {
 }
 import ./ledgers { Ledgers }
 import ./standings {
-  Better, Count, Report, Standing, Standings, Ties, like_standings_list_alike,
+  Better, Count, NameTaken, Report, Standing, Standings, Ties, like_standings_list_alike,
   like_standings_order_alike, like_standings_update_alike, same_order_is_alike, without_member,
 }
 
@@ -272,6 +272,14 @@ pub fn Chart.remove(edit self, member: Member) -> ignorable Int? {
   }
 
   total
+}
+
+// Gives a member a new name. It keeps its entries and its place. Returns whether it was renamed,
+// which it isn't if it's not a member, or if the two names are the same.
+pub fn Chart.rename(edit self, member: Member, new_name: Member) -> ignorable Bool fails NameTaken {
+  if not @totals.rename(member, new_name) { return false }
+  @ledgers.rename(member, new_name)
+  true
 }
 
 // Drops the entries of the oldest time. It goes in the listing's order, so that members who get to

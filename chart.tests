@@ -19,6 +19,10 @@ fn told(shifts: [Shift<Text>]) -> List<Text> {
   })
 }
 
+fn recordings_in(chart: Chart<Text>) -> List<(Text, Int, Int)> {
+  chart.entries().map(entry => (entry.member, entry.amount, entry.time))
+}
+
 fn week() -> Chart<Text> {
   Chart<Text>.new(period: 7, now: 3)
     .given([("Ann", 5, 1), ("Bo", 4, 2), ("Cy", 4, 3), ("Ann", 2, 3)])
@@ -131,7 +135,7 @@ test "two steps list ties as the jump does" {
 }
 
 test "recording the entries in order restores a chart" {
-  entries = converging().entries().map(entry => (entry.member, entry.amount, entry.time))
+  entries = recordings_in(converging())
   expect entries == [
     ("Cy", 4, 2),
     ("Cy", 5, 3),
@@ -161,4 +165,45 @@ test "with no period, nothing is ever too old" {
   var chart = Chart<Text>.new(none, smallest).given([("Ann", 1, smallest)])
   expect chart.move_to(largest).is_empty() and listed(chart.all()) == "1 Ann 1"
   expect chart.record("Ann", 1, smallest) and chart.record("Ann", 1, largest)
+}
+
+test "a product keeps its entries under its new code" {
+  var chart = week()
+  expect chart.rename("Ann", "Eve") and chart.record("Eve", 1, 3)
+  expect recordings_in(chart) == [("Eve", 5, 1), ("Eve", 3, 3), ("Bo", 4, 2), ("Cy", 4, 3)]
+  expect told(chart.move_to(8)) == ["Eve from 1 with 8 to 3 with 3"]
+  expect chart.remove("Eve") == 3
+}
+
+test "members that get to a total together keep their order through a rename and a restore" {
+  empty = Chart<Text>.new(3, 3, :first_come)
+  var chart = empty.given([("Ann", 2, 1), ("Ann", 5, 3), ("Bo", 2, 1), ("Bo", 5, 3), ("Cy", 5, 3)])
+  expect chart.rename("Ann", "Zed")
+  if each(false, true) { chart = empty.given(recordings_in(chart)) }
+  expect told(chart.move_to(4)) == ["Zed from 1 with 7 to 2 with 5", "Bo from 2 with 7 to 3 with 5"]
+  expect listed(chart.all()) == "1 Cy 5, 2 Zed 5, 3 Bo 5"
+}
+
+test "whoever uses the old name next has none of its entries" {
+  var chart = week()
+  chart.rename("Ann", "Eve")
+  expect chart.record_and_report("Ann", 1, 3)
+    == Report { counted: true, old_rank: none, rank: 4, passed: [], fell_behind: [] }
+  expect told(chart.move_to(8)) == ["Eve from 1 with 7 to 3 with 2"]
+}
+
+test "renaming someone who isn't a member, or a member to its own name, changes nothing" {
+  var chart = week()
+  expect not chart.rename("Di", "Eve") and not chart.rename("Di", "Bo")
+  expect not chart.rename("Bo", "Bo")
+  expect chart.all() == week().all() and chart.entries() == week().entries()
+}
+
+test "another member's name is refused until that member has dropped out" {
+  var chart = week()
+  expect chart.rename("Ann", "Bo") fails NameTaken {}
+  expect chart.all() == week().all() and chart.entries() == week().entries()
+  chart.move_to(9)
+  expect chart.rename("Ann", "Bo")
+  expect recordings_in(chart) == [("Cy", 4, 3), ("Bo", 2, 3)]
 }

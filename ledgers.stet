@@ -109,6 +109,15 @@ pub fn Ledgers.remove(edit self, member: Member) {
   @oldest.remove(member)
 }
 
+// The ledger is moved and not copied, so its size doesn't matter.
+pub fn Ledgers.rename(edit self, member: Member, new_name: Member) {
+  require @line_count(member) > 0 and @line_count(new_name) == 0
+
+  ledger = @by_member.swap_remove(member) else never
+  @by_member[new_name] = ledger
+  _ = @oldest.rename(member, new_name) catch _ { never }
+}
+
 pub fn Ledgers.shrink_to_fit(edit self) {
   claim every member: Member { identical(@lines(member), (old self).lines(member)) }
 

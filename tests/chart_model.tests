@@ -1,6 +1,6 @@
 // Compares a chart with a slow model that's written from its rules, and shares no code with it.
 import random
-import standings { Better, Report, Standing, Ties }
+import standings { Better, NameTaken, Report, Standing, Ties }
 import standings/chart { Chart, Entry, Place, Refusal, Shift }
 
 // There are few members, amounts and times, so that ties and shared entries are common.
@@ -17,6 +17,7 @@ type Step =
   | report(Member, Amount, Ticks)
   | move(Ticks)
   | remove(Member)
+  | rename(Member, Member)
 
 type Model {
   period: Int?,
@@ -158,6 +159,19 @@ fn Model.remove(edit self, member: Int) -> Int? {
   total
 }
 
+// Returns none if two members would then have the same name.
+fn Model.renamed(self, member: Int, new_name: Int) -> Model? {
+  arrivals = @arrivals.map(who => if who == member { new_name } else { who })
+  if arrivals.count(who => who == new_name) > 1 { return none }
+  log = @log.map(entry => if entry.member == member {
+    Entry { ..entry, member: new_name }
+  } else {
+    entry
+  })
+
+  Model { ..self, log, arrivals }
+}
+
 // A chart and its model, which are given the same calls.
 type Pair { chart: Chart<Int>, model: Model }
 
@@ -183,6 +197,15 @@ fn Pair.report(edit self, member: Int, amount: Int, time: Int) {
   }
 }
 
+fn Pair.rename(edit self, member: Int, new_name: Int) {
+  if @model.renamed(member, new_name) is some(renamed) {
+    expect @chart.rename(member, new_name) == (renamed != @model)
+    @model = renamed
+  } else {
+    expect @chart.rename(member, new_name) fails NameTaken {}
+  }
+}
+
 fn Pair.take_step(edit self, step: Step) {
   now = @model.now
   match step {
@@ -192,6 +215,7 @@ fn Pair.take_step(edit self, step: Step) {
     :move(ticks) if ticks < 0 => expect @chart.move_to(now + ticks) fails :backward
     :move(ticks) => expect @chart.move_to(now + ticks) == @model.move_to(now + ticks)
     :remove(member) => expect @chart.remove(member) == @model.remove(member)
+    :rename(member, new_name) => @rename(member, new_name)
   }
 
   @expect_same()
@@ -239,6 +263,7 @@ test "a busy chart agrees with the model, and with a copy that moves a tick at a
       pair.report(rng.below(16), rng.below(4) - 1, pair.model.now - rng.below(6))
     }
 
+    for _ in 0..8 { pair.rename(rng.below(16), rng.below(16)) }
     pair.take_step(:remove(rng.below(5)))
     if round % 3 == 0 { pair.restore() }
 
