@@ -10,8 +10,8 @@ import sys
 
 FEW, MANY = 100, 2_000
 
-# This leaves room for the one crowd that's there at a time. Anything that's kept for each recording
-# or removal would grow 20 times.
+# This leaves room for the one crowd that's there at a time. Anything that's kept for each recording,
+# removal or rename would grow 20 times.
 MAX_GROWTH = 2
 
 

@@ -62,6 +62,11 @@ fn run(ties: Ties, shape: Shape) {
   time("all", 1, _ => board.all().size)
   time("update", calls, _ => Int(board.submit(rng.below(members), rng.below(members))))
   time("report a step up", fewer_calls, _ => step_up(edit board, rng.below(members)))
+  time("rename and back", fewer_calls, _ => {
+    member = rng.below(members)
+    Int(board.rename(member, members) and board.rename(members, member))
+  })
+
   check_ranks(board)
   time("last to first", 1, _ => {
     last = board.page(members - 1, 1)[0].member
@@ -102,6 +107,11 @@ fn run_chart(member_count: Int, time_count: Int) {
     amount = rng.below(members)
     sum += amount
     Int(chart.record(n % member_count, amount, n * time_count / members))
+  })
+
+  time("rename and back", fewer_calls, _ => {
+    member = rng.below(member_count)
+    Int(chart.rename(member, members) and chart.rename(members, member))
   })
 
   if chart.all().sum(row => row.score) != sum {

@@ -17,6 +17,7 @@ pub type Call =
   | list_all
   | submit
   | remove
+  | rename
   | report_repeat
   | report_short_move
   | report_long_move
@@ -54,6 +55,7 @@ fn Contest.make(edit self, call: Call, member: Int) -> Int {
     :list_all => @board.all().size
     :submit => Int(@board.submit(member, @score_of(@members)) and @board.submit(member, score))
     :remove => Int(@board.remove(member) is not none and @board.submit(member, score))
+    :rename => Int(@board.rename(member, @members) and @board.rename(@members, member))
     :report_repeat => @report(member, score)
     :report_short_move => @report(member, @score_of(member + 2)) + @report(member, score)
     :report_long_move => @report(member, @score_of(@members)) + @report(member, score)

@@ -14,6 +14,7 @@ pub type Call =
   | refuse
   | report
   | remove
+  | rename
   | entries
   | move_past_none
   | move_past_few
@@ -38,6 +39,7 @@ fn make(edit chart: Chart<Int>, call: Call, entries: Int, member: Int, time: Int
       chart.remove(member)
       dropped
     }
+    :rename => Int(chart.rename(member, new_name: entries))
     :entries => chart.entries().size
     :move_past_none => 1 + chart.move_to(chart.now + gap - 1).size
     :move_past_few => 3 + chart.move_to(chart.now + 3 * gap).size

@@ -1,7 +1,7 @@
 // The histories whose memory test/memory.py measures. Each leaves a chart with few entries.
 import standings/chart { Chart }
 
-pub type History = one_time | rolling | removing | crowd_ages | crowd_is_removed
+pub type History = one_time | rolling | removing | renaming | crowd_ages | crowd_is_removed
 
 const few = 10
 
@@ -14,6 +14,7 @@ fn after(history: History, recordings: Int) -> Chart<Int> {
   for member in 0..few { chart.record(member, 1, 0) }
   for n in 0..recordings {
     if history == :rolling { chart.move_to(n) }
+    if history == :renaming { chart.rename(few + n - 1, few + n) }
     chart.record(if history == :one_time { 0 } else { few + n }, 1, chart.now - 1)
     if history == :removing { chart.remove(few + n) }
   }
