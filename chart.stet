@@ -11,7 +11,8 @@ import ./ledger {
 import ./ledgers { Ledgers }
 import ./standings {
   Better, Count, NameTaken, Report, Standing, Standings, Ties, like_standings_list_alike,
-  like_standings_order_alike, like_standings_update_alike, same_order_is_alike, without_member,
+  like_standings_order_alike, like_standings_update_alike, same_order_is_alike, swapped,
+  without_member,
 }
 
 part proofs/chart
@@ -277,6 +278,22 @@ pub fn Chart.remove(edit self, member: Member) -> ignorable Int? {
 // Gives a member a new name. It keeps its entries and its place. Returns whether it was renamed,
 // which it isn't if it's not a member, or if the two names are the same.
 pub fn Chart.rename(edit self, member: Member, new_name: Member) -> ignorable Bool fails NameTaken {
+  claim fails == ((old self).has(member) and (old self).has(new_name) and new_name != member)
+  claim if succeeds { result == ((old self).has(member) and new_name != member) }
+  claim if succeeds and result {
+    not @has(member) and (old self).is_like_swapped(self, member, new_name)
+  } else {
+    identical(self, old self)
+  }
+
+  // Nobody gains or loses a rank or a total by it.
+  claim if succeeds and result {
+    every name: Member {
+      @rank(swapped(name, member, new_name)) == (old self).rank(name)
+        and @score(swapped(name, member, new_name)) == (old self).score(name)
+    }
+  }
+
   if not @totals.rename(member, new_name) { return false }
   @ledgers.rename(member, new_name)
   true
@@ -397,6 +414,16 @@ internal spec fn Chart.is_like(self, other: Chart<Member>) -> Bool {
     and @now == other.now
     and @totals.is_like(other.totals)
     and every member: Member { identical(@lines(member), other.lines(member)) }
+}
+
+// The two are alike, except that the names `a` and `b` have changed places.
+internal spec fn Chart.is_like_swapped(self, other: Chart<Member>, a: Member, b: Member) -> Bool {
+  @has_rules_of(other)
+    and @now == other.now
+    and @totals.is_like_swapped(other.totals, a, b)
+    and every member: Member {
+      identical(@lines(member), other.lines(swapped(member, a, b)))
+    }
 }
 
 spec fn Chart.are_entries_of(self, entries: [Entry<Member>], member: Member) -> Bool {

@@ -3,7 +3,7 @@
 import ./ledger {
   Ledger, Line, has_room, has_time, is_oldest_first, is_with_amount, total_of, volume_of,
 }
-import ./standings { Standings, has_no_repeats }
+import ./standings { Standings, has_no_repeats, swapped }
 
 pub type Ledgers<Member: Key + Copy + Owned> {
   // A member only has a ledger while there's a line in it.
@@ -112,6 +112,9 @@ pub fn Ledgers.remove(edit self, member: Member) {
 // The ledger is moved and not copied, so its size doesn't matter.
 pub fn Ledgers.rename(edit self, member: Member, new_name: Member) {
   require @line_count(member) > 0 and @line_count(new_name) == 0
+  claim every name: Member {
+    identical(@lines(name), (old self).lines(swapped(name, member, new_name)))
+  }
 
   ledger = @by_member.swap_remove(member) else never
   @by_member[new_name] = ledger

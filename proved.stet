@@ -94,6 +94,7 @@ fn call_everything<Member: Key + Copy + Owned, Score: Ordered + Copy + Owned>(
   _ = (board.all(), board.top(3), board.top_with_ties(3), board.page(3, 3))
   _ = (board.around(member, 3, 3), board.between(score, score))
   _ = board.submit_and_report(member, score)
+  board.rename(member, member)
   board.remove(member)
   _ = rebuilding_loses_nothing(edit board, [:submit(member, score)])
 }
@@ -274,6 +275,7 @@ fn call_all_of_a_chart<Member: Key + Copy + Owned>(member: Member, period: Perio
   _ = (chart.around(member, 3, 3), chart.between(3, 7), chart.entries())
   _ = chart.record_and_report(member, 5, time)
   chart.move_to(time)
+  chart.rename(member, member)
   chart.remove(member)
   _ = total_is_what_was_accepted(period, time, chart.ties, chart.better, member, [:move(time)])
   _ = restoring_loses_nothing(edit chart, [:move(time)])

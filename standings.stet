@@ -334,14 +334,39 @@ pub fn Standings.remove(edit self, member: Member) -> ignorable Score? {
 // which it isn't if it's not a member, or if the two names are the same.
 pub fn Standings.rename(edit self, member: Member, new_name: Member) -> ignorable Bool
     fails NameTaken {
+  claim fails == ((old self).has(member) and (old self).has(new_name) and new_name != member)
+  claim if succeeds { result == ((old self).has(member) and new_name != member) }
+  claim if succeeds and result {
+    not @has(member) and (old self).is_like_swapped(self, member, new_name)
+  } else {
+    identical(self, old self)
+  }
+
+  // Nobody gains or loses a rank or a score by it.
+  claim if succeeds and result {
+    every name: Member {
+      @rank(swapped(name, member, new_name)) == (old self).rank(name)
+        and identical(@score(swapped(name, member, new_name)), (old self).score(name))
+    }
+  }
+
   if not @has(member) or new_name == member { return false }
   if @has(new_name) { fail NameTaken {} }
 
   mark = @marks.swap_remove(member) else never
   position = @better.position_for(mark, @order)
+  prove position < @order.size and identical(@order.items()[position], Entry { member, mark })
   _ = @order.remove(position)
+  prove lists_exactly(@order.items(), @marks)
   @order.insert(position, Entry { member: new_name, mark })
   @marks[new_name] = mark
+  prove lists_exactly(@order.items(), @marks)
+  prove every i, entry in (old self).entries() {
+    @order.items()[i].member == swapped(entry.member, member, new_name)
+      and identical(@order.items()[i].mark, entry.mark)
+  }
+
+  proof swapped_standings_answer_alike(old self, self, member, new_name)
   true
 }
 
@@ -581,6 +606,35 @@ internal spec fn Standings.is_like(self, other: Standings<Member, Score>) -> Boo
     and @ties == other.ties
     and @better == other.better
     and identical(@listing(), other.listing())
+}
+
+// What a name becomes when `a` and `b` change places.
+internal spec fn swapped<Member: Key>(name: Member, a: Member, b: Member) -> Member {
+  if name == a { b } else if name == b { a } else { name }
+}
+
+// The two are alike, except that the names `a` and `b` have changed places.
+internal spec fn Standings.is_like_swapped(
+  self,
+  other: Standings<Member, Score>,
+  a: Member,
+  b: Member,
+) -> Bool {
+  @keep == other.keep
+    and @ties == other.ties
+    and @better == other.better
+    and is_swapped_listing(@listing(), other.listing(), a, b)
+}
+
+spec fn is_swapped_listing<Member: Key, Score>(
+  listing: [(Member, Score)],
+  other: [(Member, Score)],
+  a: Member,
+  b: Member,
+) -> Bool {
+  listing.size == other.size and every i in 0..listing.size {
+    other[i].0 == swapped(listing[i].0, a, b) and identical(other[i].1, listing[i].1)
+  }
 }
 
 internal spec fn without_member<Member: Key, Score>(

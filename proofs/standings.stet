@@ -190,17 +190,25 @@ proof fn first_rank_is_one<Member: Key + Copy + Owned, Score: Ordered + Copy + O
   }
 }
 
-// Each rank follows from the one above it, so like standings have the same ranks all the way down.
+// The two rank by the same rules, and list the same scores, whoever holds them.
+spec fn Standings.has_scores_of(self, other: Standings<Member, Score>) -> Bool {
+  @ties == other.ties
+    and @better == other.better
+    and @size() == other.size()
+    and every i in 0..@size() { identical(@listing()[i].1, other.listing()[i].1) }
+}
+
+// Each rank follows from the one above it, so the same scores have the same ranks all the way down.
 proof fn ranks_agree_at<Member: Key + Copy + Owned, Score: Ordered + Copy + Owned>(
   board: Standings<Member, Score>,
   twin: Standings<Member, Score>,
   position: Int,
 ) {
-  require board.is_like(twin) and 0 <= position < board.size()
+  require board.has_scores_of(twin) and 0 <= position < board.size()
   claim board.true_rank(board.entries()[position].mark)
     == twin.true_rank(twin.entries()[position].mark)
 
-  prove identical(board.listing()[position], twin.listing()[position])
+  prove identical(board.listing()[position].1, twin.listing()[position].1)
 
   if position > 0 {
     ranks_agree_at(board, twin, position - 1)
@@ -223,6 +231,18 @@ proof fn ranks_agree_at<Member: Key + Copy + Owned, Score: Ordered + Copy + Owne
   }
 }
 
+proof fn same_scores_rank_alike<Member: Key + Copy + Owned, Score: Ordered + Copy + Owned>(
+  board: Standings<Member, Score>,
+  twin: Standings<Member, Score>,
+) {
+  require board.has_scores_of(twin)
+  claim every i in 0..board.size() {
+    board.true_rank(board.entries()[i].mark) == twin.true_rank(twin.entries()[i].mark)
+  } by {
+    ranks_agree_at(board, twin, i)
+  }
+}
+
 internal proof fn like_standings_list_alike<Member: Key + Copy + Owned, Score: Ordered + Copy + Owned>(
   board: Standings<Member, Score>,
   twin: Standings<Member, Score>,
@@ -230,11 +250,7 @@ internal proof fn like_standings_list_alike<Member: Key + Copy + Owned, Score: O
   require board.is_like(twin)
   claim identical(board.all(), twin.all())
 
-  prove every i in 0..board.size() {
-    board.true_rank(board.entries()[i].mark) == twin.true_rank(twin.entries()[i].mark)
-  } by {
-    ranks_agree_at(board, twin, i)
-  }
+  same_scores_rank_alike(board, twin)
 }
 
 internal proof fn like_standings_update_alike<Member: Key + Copy + Owned, Score: Ordered + Copy + Owned>(
@@ -305,4 +321,27 @@ internal proof fn like_standings_order_alike<Member: Key + Copy + Owned>(
     identical(board.listing()[i], twin.listing()[i])
       and board.entries()[i].member == twin.entries()[i].member
   }
+}
+
+internal proof fn swapped_standings_answer_alike<Member: Key + Copy + Owned, Score: Ordered + Copy + Owned>(
+  board: Standings<Member, Score>,
+  twin: Standings<Member, Score>,
+  a: Member,
+  b: Member,
+) {
+  require board.is_like_swapped(twin, a, b)
+  claim every name: Member {
+    twin.rank(swapped(name, a, b)) == board.rank(name)
+      and identical(twin.score(swapped(name, a, b)), board.score(name))
+  }
+
+  prove every i in 0..board.size() {
+    twin.listing()[i].0 == swapped(board.listing()[i].0, a, b)
+      and twin.entries()[i].member == swapped(board.entries()[i].member, a, b)
+      and identical(twin.entries()[i].mark.score, board.entries()[i].mark.score)
+  }
+
+  prove every name: Member { twin.has(swapped(name, a, b)) == board.has(name) }
+
+  same_scores_rank_alike(board, twin)
 }
