@@ -9,8 +9,8 @@ import ./ledger {
   total_of, totals_go_by_times,
 }
 import ./standings {
-  Better, Standings, Ties, like_standings_list_alike, like_standings_update_alike,
-  next_row_goes_last,
+  Better, Standings, Ties, like_standings_have_same_members, like_standings_list_alike,
+  like_standings_update_alike, next_row_goes_last,
 }
 
 // This covers the modules that are imported here. If it were in standings.stet, or if that had a
@@ -18,7 +18,26 @@ import ./standings {
 // which is slow, and may not succeed for a type that we haven't tried.
 must only panic explicitly
 
-type Change<Member, Score> = submit(Member, Score) | report(Member, Score) | remove(Member)
+type Change<Member, Score> =
+  | submit(Member, Score)
+  | report(Member, Score)
+  | remove(Member)
+  | rename(Member, Member)
+
+// A change that's refused is skipped.
+fn apply<Member: Key + Copy + Owned, Score: Ordered + Copy + Owned>(
+  edit board: Standings<Member, Score>,
+  change: Change<Member, Score>,
+) {
+  {
+    match change {
+      :submit(member, score) => board.submit(member, score)
+      :report(member, score) => _ = board.submit_and_report(member, score)
+      :remove(member) => board.remove(member)
+      :rename(member, new_name) => board.rename(member, new_name)
+    }
+  } catch _ {}
+}
 
 // Standings that are rebuilt from `all()` list the same rows as the old ones, and still do after
 // both have been given any further changes.
@@ -58,7 +77,6 @@ fn rebuilt<Member: Key + Copy + Owned, Score: Ordered + Copy + Owned>(
   twin
 }
 
-// A score that's refused is skipped.
 fn change_both<Member: Key + Copy + Owned, Score: Ordered + Copy + Owned>(
   edit board: Standings<Member, Score>,
   edit twin: Standings<Member, Score>,
@@ -66,20 +84,14 @@ fn change_both<Member: Key + Copy + Owned, Score: Ordered + Copy + Owned>(
 ) {
   claim if (old board).is_like(old twin) { board.is_like(twin) }
 
-  match change {
-    :submit(member, score) => {
-      proof if board.is_like(twin) { like_standings_update_alike(board, twin, member, score) }
-      _ = board.submit(member, score) catch _ { false }
-      _ = twin.submit(member, score) catch _ { false }
-    }
-    :report(member, score) => {
-      proof if board.is_like(twin) { like_standings_update_alike(board, twin, member, score) }
-      _ = board.submit_and_report(member, score).counted catch _ { false }
-      _ = twin.submit_and_report(member, score).counted catch _ { false }
-    }
-    :remove(member) => {
-      board.remove(member)
-      twin.remove(member)
+  apply(edit board, change)
+  apply(edit twin, change)
+  proof if (old board).is_like(old twin) {
+    match change {
+      :submit(member, score) | :report(member, score) =>
+        like_standings_update_alike(old board, old twin, member, score)
+      :remove(_) => {}
+      :rename(_, _) => like_standings_have_same_members(old board, old twin)
     }
   }
 }
@@ -114,8 +126,14 @@ pub fn with_arrays(member: Int, score: [Int; 3]) { call_everything(member, score
 pub fn with_lists_of_floats(member: Int, score: List<F64>) { call_everything(member, score) }
 
 // A recording is a member, an amount and a time.
-type Call<Member> = record(Member, Int, Int) | report(Member, Int, Int) | move(Int) | remove(Member)
-type Outcome = accepted | too_old | refused(Refusal)
+type Call<Member> =
+  | record(Member, Int, Int)
+  | report(Member, Int, Int)
+  | move(Int)
+  | remove(Member)
+  | rename(Member, Member)
+
+type Outcome = accepted | too_old | refused(Refusal) | not_renamed | name_taken
 
 fn make<Member: Key + Copy + Owned>(edit chart: Chart<Member>, call: Call<Member>) -> Outcome {
   {
@@ -126,6 +144,10 @@ fn make<Member: Key + Copy + Owned>(edit chart: Chart<Member>, call: Call<Member
       }
       :move(now) => chart.move_to(now)
       :remove(member) => chart.remove(member)
+      :rename(member, new_name) => {
+        is_renamed = chart.rename(member, new_name) catch _ { return :name_taken }
+        if not is_renamed { return :not_renamed }
+      }
     }
   } catch reason {
     return :refused(reason)
@@ -134,8 +156,9 @@ fn make<Member: Key + Copy + Owned>(edit chart: Chart<Member>, call: Call<Member
   :accepted
 }
 
-// Makes any calls on a new chart, and logs a member's accepted amounts since it was last removed.
-// It's listed exactly if some of those are within the period, and its total is their sum.
+// Makes any calls on a new chart, and logs a member's accepted amounts since it was last removed,
+// under whatever names it has had. It's listed exactly if some of those are within the period, and
+// its total is their sum.
 fn total_is_what_was_accepted<Member: Key + Copy + Owned>(
   period: Period?,
   now: Int,
@@ -151,32 +174,71 @@ fn total_is_what_was_accepted<Member: Key + Copy + Owned>(
     every line in result.1 { line.time <= result.0.cutoff() }
   }
 
-  var chart = Chart<Member>.new(period, now, ties, better), log = List<Line>()
+  var chart = Chart<Member>.new(period, now, ties, better), logs = Map<Member, List<Line>>()
   for call in calls {
-    invariant every time: Int {
-      if time > chart.cutoff() {
-        has_time(chart.lines(member), time) == has_time(log, time)
-          and sum_at(chart.lines(member), time) == sum_at(log, time)
-      }
-    }
+    invariant agrees_with_logs(chart, logs)
 
-    spec before = chart.lines(member)
-    if make(edit chart, call) != :accepted { continue }
-    match call {
-      :record(who, amount, time) | :report(who, amount, time) => if who == member {
-        log.push(Line { time, amount })
-      }
-      :remove(who) => if who == member { log.clear() }
-      :move(_) => {
-        proof later_sums_stay(before, chart.cutoff())
-      }
-    }
+    make_and_log(edit chart, edit logs, call)
   }
 
+  log = log_of(logs, member)
   proof oldest_line_leaves_first(chart.lines(member), chart.cutoff())
   proof totals_go_by_times(chart.lines(member), log, chart.cutoff())
   prove every line in log { has_time(log, line.time) }
   (chart, log)
+}
+
+fn make_and_log<Member: Key + Copy + Owned>(
+  edit chart: Chart<Member>,
+  edit logs: Map<Member, List<Line>>,
+  call: Call<Member>,
+) {
+  claim if agrees_with_logs(old chart, old logs) { agrees_with_logs(chart, logs) }
+
+  if make(edit chart, call) != :accepted { return }
+  match call {
+    :record(member, amount, time) | :report(member, amount, time) => {
+      var log = log_of(logs, member)
+      log.push(Line { time, amount })
+      logs[member] = log
+    }
+    :remove(member) => logs.swap_remove(member)
+    :rename(member, new_name) => {
+      logs[new_name] = log_of(logs, member)
+      logs.swap_remove(member)
+    }
+    :move(_) => {
+      prove every member: Member {
+        every time: Int {
+          if time > chart.cutoff() {
+            sum_at(chart.lines(member), time) == sum_at((old chart).lines(member), time)
+          }
+        }
+      } by {
+        later_sums_stay((old chart).lines(member), chart.cutoff())
+      }
+    }
+  }
+}
+
+fn log_of<Member: Key + Copy + Owned>(logs: Map<Member, List<Line>>, member: Member) -> List<Line> {
+  log = logs.get(member) else return []
+  log
+}
+
+// Within the period, each member has an entry for just the times in its log, with their sum.
+spec fn agrees_with_logs<Member: Key + Copy + Owned>(
+  chart: Chart<Member>,
+  logs: Map<Member, List<Line>>,
+) -> Bool {
+  every member: Member {
+    every time: Int {
+      if time > chart.cutoff() {
+        has_time(chart.lines(member), time) == has_time(log_of(logs, member), time)
+          and sum_at(chart.lines(member), time) == sum_at(log_of(logs, member), time)
+      }
+    }
+  }
 }
 
 // Moving now by way of any stops leaves the same chart as one jump to the last of them.
@@ -241,7 +303,7 @@ fn make_on_both<Member: Key + Copy + Owned>(
       :record(member, amount, time) | :report(member, amount, time) =>
         like_charts_record_alike(old chart, old twin, chart, twin, member, amount, time)
       :move(_) => like_charts_age_alike(old chart, old twin, chart, twin)
-      :remove(_) => {}
+      :remove(_) | :rename(_, _) => {}
     }
   }
 

@@ -265,6 +265,19 @@ internal proof fn like_standings_update_alike<Member: Key + Copy + Owned, Score:
   prove identical(board.score(member), twin.score(member))
 }
 
+internal proof fn like_standings_have_same_members<Member: Key + Copy + Owned, Score: Ordered + Copy + Owned>(
+  board: Standings<Member, Score>,
+  twin: Standings<Member, Score>,
+) {
+  require board.is_like(twin)
+  claim every member: Member { board.has(member) == twin.has(member) }
+
+  prove every i in 0..board.size() {
+    identical(board.listing()[i], twin.listing()[i])
+      and board.entries()[i].member == twin.entries()[i].member
+  }
+}
+
 // Submitting a listing's next row to a copy of the rows above it puts that row at the end.
 internal proof fn next_row_goes_last<Member: Key + Copy + Owned, Score: Ordered + Copy + Owned>(
   board: Standings<Member, Score>,
