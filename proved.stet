@@ -10,7 +10,8 @@ import ./ledger {
 }
 import ./standings {
   Better, Standings, Ties, like_standings_have_same_members, like_standings_list_alike,
-  like_standings_update_alike, next_row_goes_last,
+  like_standings_update_alike, next_row_goes_last, swapped, swapped_listings_lose_alike,
+  swapped_standings_answer_alike, swapped_standings_update_alike,
 }
 
 // This covers the modules that are imported here. If it were in standings.stet, or if that had a
@@ -24,19 +25,21 @@ type Change<Member, Score> =
   | remove(Member)
   | rename(Member, Member)
 
-// A change that's refused is skipped.
+// Returns whether anything changed, or none if the change was refused.
 fn apply<Member: Key + Copy + Owned, Score: Ordered + Copy + Owned>(
   edit board: Standings<Member, Score>,
   change: Change<Member, Score>,
-) {
+) -> ignorable Bool? {
   {
     match change {
       :submit(member, score) => board.submit(member, score)
-      :report(member, score) => _ = board.submit_and_report(member, score)
-      :remove(member) => board.remove(member)
+      :report(member, score) => board.submit_and_report(member, score).counted
+      :remove(member) => board.remove(member) is not none
       :rename(member, new_name) => board.rename(member, new_name)
     }
-  } catch _ {}
+  } catch _ {
+    return none
+  }
 }
 
 // Standings that are rebuilt from `all()` list the same rows as the old ones, and still do after
@@ -96,6 +99,81 @@ fn change_both<Member: Key + Copy + Owned, Score: Ordered + Copy + Owned>(
   }
 }
 
+// Renames a member in a copy of the standings. Then both are given any changes, with the two names
+// swapped for the copy. Each change has the same outcome, and each name the other's answers.
+fn new_name_gets_old_answers<Member: Key + Copy + Owned, Score: Ordered + Copy + Owned>(
+  edit board: Standings<Member, Score>,
+  member: Member,
+  new_name: Member,
+  changes: [Change<Member, Score>],
+) -> (Standings<Member, Score>, Bool)? {
+  claim (result is not none) == ((old board).has(member) and not (old board).has(new_name))
+  claim if result is some((twin, outcomes_agree)) {
+    outcomes_agree
+      and board.is_like_swapped(twin, member, new_name)
+      and twin.rank(new_name) == board.rank(member)
+      and identical(twin.score(new_name), board.score(member))
+  }
+
+  var twin = copy board, outcomes_agree = true
+  if apply(edit twin, :rename(member, new_name)) != true { return none }
+  for change in changes {
+    invariant board.is_like_swapped(twin, member, new_name) and outcomes_agree
+
+    if not change_both_swapped(edit board, edit twin, member, new_name, change) {
+      outcomes_agree = false
+    }
+  }
+
+  proof swapped_standings_answer_alike(board, twin, member, new_name)
+  (twin, outcomes_agree)
+}
+
+// Returns whether the change had the same outcome on both.
+fn change_both_swapped<Member: Key + Copy + Owned, Score: Ordered + Copy + Owned>(
+  edit board: Standings<Member, Score>,
+  edit twin: Standings<Member, Score>,
+  a: Member,
+  b: Member,
+  change: Change<Member, Score>,
+) -> Bool {
+  claim if (old board).is_like_swapped(old twin, a, b) {
+    result and board.is_like_swapped(twin, a, b)
+  }
+
+  twins_change: Change<Member, Score> = match change {
+    :submit(member, score) => :submit(swap_name(member, a, b), score)
+    :report(member, score) => :report(swap_name(member, a, b), score)
+    :remove(member) => :remove(swap_name(member, a, b))
+    :rename(member, new_name) => :rename(swap_name(member, a, b), swap_name(new_name, a, b))
+  }
+
+  outcome = apply(edit board, change)
+  twins_outcome = apply(edit twin, twins_change)
+  proof if (old board).is_like_swapped(old twin, a, b) {
+    swapped_standings_answer_alike(old board, old twin, a, b)
+    match change {
+      :submit(member, score) | :report(member, score) => {
+        swapped_standings_update_alike(old board, old twin, a, b, member, score)
+        prove board.is_like_swapped(twin, a, b)
+      }
+      :remove(member) => {
+        swapped_listings_lose_alike((old board).listing(), (old twin).listing(), a, b, member)
+        prove board.is_like_swapped(twin, a, b)
+      }
+      :rename(_, _) => { prove board.is_like_swapped(twin, a, b) }
+    }
+  }
+
+  outcome == twins_outcome
+}
+
+fn swap_name<Member: Key + Copy + Owned>(name: Member, a: Member, b: Member) -> Member {
+  claim result == swapped(name, a, b)
+
+  if name == a { b } else if name == b { a } else { name }
+}
+
 fn call_everything<Member: Key + Copy + Owned, Score: Ordered + Copy + Owned>(
   member: Member,
   score: Score,
@@ -109,6 +187,7 @@ fn call_everything<Member: Key + Copy + Owned, Score: Ordered + Copy + Owned>(
   board.rename(member, member)
   board.remove(member)
   _ = rebuilding_loses_nothing(edit board, [:submit(member, score)])
+  _ = new_name_gets_old_answers(edit board, member, member, [:submit(member, score)])
 }
 
 pub fn with_whole_numbers(member: Text, score: Int) { call_everything(member, score) }

@@ -358,3 +358,80 @@ internal proof fn swapped_standings_answer_alike<Member: Key + Copy + Owned, Sco
 
   same_scores_rank_alike(board, twin)
 }
+
+internal proof fn swapped_listings_lose_alike<Member: Key, Score>(
+  listing: [(Member, Score)],
+  other: [(Member, Score)],
+  a: Member,
+  b: Member,
+  member: Member,
+) {
+  require is_swapped_listing(listing, other, a, b)
+  claim is_swapped_listing(
+    without_member(listing, member),
+    without_member(other, swapped(member, a, b)),
+    a,
+    b,
+  )
+}
+
+proof fn swapped_listings_gain_alike<Member: Key, Score: Ordered>(
+  better: Better,
+  listing: [(Member, Score)],
+  other: [(Member, Score)],
+  a: Member,
+  b: Member,
+  member: Member,
+  score: Score,
+) {
+  require is_swapped_listing(listing, other, a, b)
+  claim is_swapped_listing(
+    with_newcomer(better, listing, member, score),
+    with_newcomer(better, other, swapped(member, a, b), score),
+    a,
+    b,
+  )
+
+  swapped_listings_count_alike(better, listing, other, a, b, score)
+}
+
+proof fn swapped_listings_count_alike<Member: Key, Score: Ordered>(
+  better: Better,
+  listing: [(Member, Score)],
+  other: [(Member, Score)],
+  a: Member,
+  b: Member,
+  score: Score,
+) {
+  require is_swapped_listing(listing, other, a, b)
+  claim listing.count(((_, held)) => not beats(better, score, held))
+    == other.count(((_, held)) => not beats(better, score, held))
+
+  last = listing.size - 1
+  if last >= 0 {
+    swapped_listings_count_alike(better, listing[..last], other[..last], a, b, score)
+  }
+}
+
+internal proof fn swapped_standings_update_alike<Member: Key + Copy + Owned, Score: Ordered + Copy + Owned>(
+  board: Standings<Member, Score>,
+  twin: Standings<Member, Score>,
+  a: Member,
+  b: Member,
+  member: Member,
+  score: Score,
+) {
+  require board.is_like_swapped(twin, a, b)
+  claim is_swapped_listing(
+    board.listing_after(member, score),
+    twin.listing_after(swapped(member, a, b), score),
+    a,
+    b,
+  )
+
+  swapped_standings_answer_alike(board, twin, a, b)
+  swapped_listings_lose_alike(board.listing(), twin.listing(), a, b, member)
+  rest = without_member(board.listing(), member)
+  twins_rest = without_member(twin.listing(), swapped(member, a, b))
+  swapped_listings_gain_alike(board.better, rest, twins_rest, a, b, member, score)
+}
