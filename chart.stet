@@ -12,6 +12,8 @@ import ./ledgers { Ledgers }
 import ./standings {
   Better, Count, NameTaken, Report, Standing, Standings, Ties, like_standings_list_alike,
   like_standings_order_alike, like_standings_update_alike, same_order_is_alike, swapped,
+  is_swapped_listing, swapped_listings_lose_alike, swapped_order_is_alike,
+  swapped_standings_answer_alike, swapped_standings_order_alike, swapped_standings_update_alike,
   without_member,
 }
 

@@ -3,6 +3,8 @@
 import ./chart {
   Chart, Period, Refusal, aging_adds_up, all_entries_restore_it, next_entry_restores_more,
   like_charts_age_alike, like_charts_list_alike, like_charts_record_alike, nothing_ages_early,
+  swapped_charts_age_alike, swapped_charts_answer_alike, swapped_charts_lose_alike,
+  swapped_charts_record_alike, swapped_charts_rename_alike,
 }
 import ./ledger {
   Line, has_time, later_sums_stay, later_than, oldest_line_leaves_first, part_has_room, sum_at,
@@ -408,6 +410,80 @@ fn restored<Member: Key + Copy + Owned>(chart: Chart<Member>) -> Chart<Member> {
   twin
 }
 
+// Renames a member in a copy of the chart. Then both are given any calls, with the two names
+// swapped for the copy. Each call has the same outcome, and each name the other's answers and
+// entries.
+fn new_name_gets_old_answers_in_a_chart<Member: Key + Copy + Owned>(
+  edit chart: Chart<Member>,
+  member: Member,
+  new_name: Member,
+  calls: [Call<Member>],
+) -> (Chart<Member>, Bool)? {
+  claim (result is not none) == ((old chart).has(member) and not (old chart).has(new_name))
+  claim if result is some((twin, outcomes_agree)) {
+    outcomes_agree
+      and chart.is_like_swapped(twin, member, new_name)
+      and twin.rank(new_name) == chart.rank(member)
+      and twin.score(new_name) == chart.score(member)
+  }
+
+  var twin = copy chart, outcomes_agree = true
+  if make(edit twin, :rename(member, new_name)) != :accepted { return none }
+  for call in calls {
+    invariant chart.is_like_swapped(twin, member, new_name) and outcomes_agree
+
+    if not make_on_both_swapped(edit chart, edit twin, member, new_name, call) {
+      outcomes_agree = false
+    }
+  }
+
+  proof swapped_charts_answer_alike(chart, twin, member, new_name)
+  (twin, outcomes_agree)
+}
+
+// Returns whether the call had the same outcome on both.
+fn make_on_both_swapped<Member: Key + Copy + Owned>(
+  edit chart: Chart<Member>,
+  edit twin: Chart<Member>,
+  a: Member,
+  b: Member,
+  call: Call<Member>,
+) -> Bool {
+  claim if (old chart).is_like_swapped(old twin, a, b) {
+    result and chart.is_like_swapped(twin, a, b)
+  }
+
+  twins_call: Call<Member> = match call {
+    :record(member, amount, time) => :record(swap_name(member, a, b), amount, time)
+    :report(member, amount, time) => :report(swap_name(member, a, b), amount, time)
+    :move(now) => :move(now)
+    :remove(member) => :remove(swap_name(member, a, b))
+    :rename(member, new_name) => :rename(swap_name(member, a, b), swap_name(new_name, a, b))
+  }
+
+  outcome = make(edit chart, call)
+  twins_outcome = make(edit twin, twins_call)
+  proof if (old chart).is_like_swapped(old twin, a, b) {
+    swapped_charts_answer_alike(old chart, old twin, a, b)
+    prove outcome == twins_outcome
+    if outcome == :accepted {
+      match call {
+        :record(member, amount, time) | :report(member, amount, time) =>
+          swapped_charts_record_alike(old chart, old twin, chart, twin, a, b, member, amount, time)
+        :move(_) => swapped_charts_age_alike(old chart, old twin, chart, twin, a, b)
+        :remove(member) => {
+          swapped_charts_lose_alike(old chart, old twin, a, b, member)
+          prove chart.is_like_swapped(twin, a, b)
+        }
+        :rename(member, new_name) =>
+          swapped_charts_rename_alike(old chart, old twin, chart, twin, a, b, member, new_name)
+      }
+    }
+  }
+
+  outcome == twins_outcome
+}
+
 fn call_all_of_a_chart<Member: Key + Copy + Owned>(member: Member, period: Period?, time: Int) {
   var chart = Chart<Member>.new(period, time)
   chart.record(member, 5, time)
@@ -420,6 +496,7 @@ fn call_all_of_a_chart<Member: Key + Copy + Owned>(member: Member, period: Perio
   chart.remove(member)
   _ = total_is_what_was_accepted(period, time, chart.ties, chart.better, member, [:move(time)])
   _ = restoring_loses_nothing(edit chart, [:move(time)])
+  _ = new_name_gets_old_answers_in_a_chart(edit chart, member, member, [:move(time)])
   _ = steps_match_a_jump(edit chart, [time])
 }
 

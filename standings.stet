@@ -626,7 +626,7 @@ internal spec fn Standings.is_like_swapped(
     and is_swapped_listing(@listing(), other.listing(), a, b)
 }
 
-spec fn is_swapped_listing<Member: Key, Score>(
+internal spec fn is_swapped_listing<Member: Key, Score>(
   listing: [(Member, Score)],
   other: [(Member, Score)],
   a: Member,

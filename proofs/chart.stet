@@ -319,3 +319,98 @@ internal proof fn like_charts_record_alike<Member: Key + Copy + Owned>(
     like_standings_update_alike(chart.totals, twin.totals, member, total)
   }
 }
+
+internal proof fn swapped_charts_answer_alike<Member: Key + Copy + Owned>(
+  chart: Chart<Member>,
+  twin: Chart<Member>,
+  a: Member,
+  b: Member,
+) {
+  require chart.is_like_swapped(twin, a, b)
+  claim every name: Member {
+    twin.rank(swapped(name, a, b)) == chart.rank(name)
+      and twin.score(swapped(name, a, b)) == chart.score(name)
+  }
+
+  swapped_standings_answer_alike(chart.totals, twin.totals, a, b)
+}
+
+internal proof fn swapped_charts_lose_alike<Member: Key + Copy + Owned>(
+  chart: Chart<Member>,
+  twin: Chart<Member>,
+  a: Member,
+  b: Member,
+  member: Member,
+) {
+  require chart.is_like_swapped(twin, a, b)
+  claim is_swapped_listing(
+    without_member(chart.totals.listing(), member),
+    without_member(twin.totals.listing(), swapped(member, a, b)),
+    a,
+    b,
+  )
+
+  swapped_listings_lose_alike(chart.totals.listing(), twin.totals.listing(), a, b, member)
+}
+
+internal proof fn swapped_charts_record_alike<Member: Key + Copy + Owned>(
+  chart: Chart<Member>,
+  twin: Chart<Member>,
+  after: Chart<Member>,
+  twin_after: Chart<Member>,
+  a: Member,
+  b: Member,
+  member: Member,
+  amount: Int,
+  time: Int,
+) {
+  require chart.is_like_swapped(twin, a, b)
+  require after.follows_recording(chart, member, amount, time)
+  require twin_after.follows_recording(twin, swapped(member, a, b), amount, time)
+  claim after.is_like_swapped(twin_after, a, b)
+
+  mutual_parts_are_identical(after.lines(member), twin_after.lines(swapped(member, a, b)))
+  if after.score(member) is some(total) {
+    swapped_standings_update_alike(chart.totals, twin.totals, a, b, member, total)
+  }
+}
+
+internal proof fn swapped_charts_age_alike<Member: Key + Copy + Owned>(
+  chart: Chart<Member>,
+  twin: Chart<Member>,
+  aged: Chart<Member>,
+  aged_twin: Chart<Member>,
+  a: Member,
+  b: Member,
+) {
+  require chart.is_like_swapped(twin, a, b) and aged.now == aged_twin.now
+  require aged.is_aged(chart, chart.cutoff(), aged.cutoff())
+  require aged_twin.is_aged(twin, twin.cutoff(), aged_twin.cutoff())
+  claim aged.is_like_swapped(aged_twin, a, b)
+
+  prove every member: Member {
+    identical(aged.lines(member), aged_twin.lines(swapped(member, a, b)))
+  }
+
+  swapped_standings_order_alike(chart.totals, twin.totals, a, b)
+  swapped_order_is_alike(aged.totals, aged_twin.totals, a, b)
+}
+
+internal proof fn swapped_charts_rename_alike<Member: Key + Copy + Owned>(
+  chart: Chart<Member>,
+  twin: Chart<Member>,
+  after: Chart<Member>,
+  twin_after: Chart<Member>,
+  a: Member,
+  b: Member,
+  member: Member,
+  new_name: Member,
+) {
+  require chart.is_like_swapped(twin, a, b) and chart.is_like_swapped(after, member, new_name)
+  require twin.is_like_swapped(twin_after, swapped(member, a, b), swapped(new_name, a, b))
+  claim after.is_like_swapped(twin_after, a, b)
+
+  prove every name: Member {
+    identical(after.lines(name), chart.lines(swapped(name, member, new_name)))
+  }
+}

@@ -435,3 +435,43 @@ internal proof fn swapped_standings_update_alike<Member: Key + Copy + Owned, Sco
   twins_rest = without_member(twin.listing(), swapped(member, a, b))
   swapped_listings_gain_alike(board.better, rest, twins_rest, a, b, member, score)
 }
+
+internal proof fn swapped_standings_order_alike<Member: Key + Copy + Owned>(
+  board: Standings<Member, Int>,
+  twin: Standings<Member, Int>,
+  a: Member,
+  b: Member,
+) {
+  require board.is_like_swapped(twin, a, b)
+  claim every member: Member {
+    every other: Member {
+      board.is_above(member, other) == twin.is_above(swapped(member, a, b), swapped(other, a, b))
+    }
+  }
+
+  prove every i in 0..board.size() {
+    twin.listing()[i].0 == swapped(board.listing()[i].0, a, b)
+      and twin.entries()[i].member == swapped(board.entries()[i].member, a, b)
+  }
+}
+
+internal proof fn swapped_order_is_alike<Member: Key + Copy + Owned>(
+  board: Standings<Member, Int>,
+  twin: Standings<Member, Int>,
+  a: Member,
+  b: Member,
+) {
+  require every member: Member { board.score(member) == twin.score(swapped(member, a, b)) }
+  require every member: Member {
+    every other: Member {
+      board.is_above(member, other) == twin.is_above(swapped(member, a, b), swapped(other, a, b))
+    }
+  }
+
+  claim is_swapped_listing(board.listing(), twin.listing(), a, b)
+
+  rows = twin.listing().map(((who, score)) => (swapped(who, a, b), score))
+  prove every row in board.listing() { twin.score(swapped(row.0, a, b)) == row.1 and rows.has(row) }
+  prove every row in rows { board.score(row.0) == row.1 and board.listing().has(row) }
+  same_members_sorted(board.listing(), rows, (upper, lower) => board.is_above(upper.0, lower.0))
+}
