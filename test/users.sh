@@ -57,10 +57,11 @@ Medals is Ordered
 // Makes every call, since only the functions that a program reaches are built for its types.
 fn try_scores<Score: Ordered + Copy + Owned>(name: Str, low: Score, middle: Score, high: Score) {
   var board = Standings<Text, Score>.new(:best, :shared_without_gaps)
-  for (member, score) in [("a", low), ("b", middle), ("c", middle), ("d", low), ("e", high)] {
+  for (member, score) in [("a", low), ("z", middle), ("c", middle), ("d", low), ("e", high)] {
     board.submit(member, score)
   }
 
+  board.rename("z", "b")
   passed = board.submit_and_report("d", high).passed.join("")
   was_removed = board.remove("e") == high and not board.has("e")
   listings = [
@@ -82,7 +83,8 @@ data Page { site: Text, number: Int }
 fn try_chart() {
   (home, shop) = (Page { site: "home", number: 1 }, Page { site: "shop", number: 2 })
   var hits = Chart<Page>.new(period: 60, now: 30, ties: :first_come)
-  hits.record(home, 5, 10)
+  hits.record(shop, 5, 10)
+  hits.rename(shop, home)
   hits.record(home, 1, 30)
   passed = hits.record_and_report(shop, 7, 20)?.passed == [home]
   is_found = hits.size() == 2 and hits.has(home) and hits.score(home) == 6 and hits.rank(home) == 2
@@ -141,6 +143,7 @@ fn podium<Score: Ordered + Copy + Owned>(scores: [Score]) -> List<Int> {
 
   var board = Standings<Int, Score>.new(:best)
   for member, score in scores { board.submit(member, score) }
+  board.rename(0, 10)
   board.top(3).map(row => row.member)
 }
 
@@ -155,6 +158,7 @@ fn busiest(pages: [Page]) -> List<Int> {
     hits.record(page, 1, time)
   }
 
+  hits.rename(Page { site: "home", number: 2 }, Page { site: "shop", number: 12 })
   hits.top(3).map(row => row.member.number)
 }
 
@@ -166,4 +170,4 @@ fn main() {
 }
 END
 
-echo '[2, 1, 0] [3, 1, 0] [3, 2]' | expect_output
+echo '[2, 1, 10] [3, 1, 10] [3, 12]' | expect_output
