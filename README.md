@@ -43,6 +43,7 @@ demo/main.stet is a longer example, which `stet run demo/main.stet` builds and r
 | `submit(member, score)` | Submits a score, adding the member if it's new. Returns whether anything changed. |
 | `submit_and_report(member, score)` | The same, and returns a `Report` with `counted`, `old_rank`, `rank`, `passed` and `fell_behind`. |
 | `remove(member)` | Removes a member, and returns its score. |
+| `rename(member, new_name)` | Gives a member a new name. It keeps its score, its rank and its place among equal scores. Returns whether it was renamed. |
 | `rank(member)`, `score(member)` | Its rank, from 1, and the score that counts. |
 | `has(member)`, `size()` | Whether it's a member, and how many there are. |
 | `around(member, above, below)` | The member, with up to that many rows on each side. |
@@ -54,6 +55,7 @@ demo/main.stet is a longer example, which `stet run demo/main.stet` builds and r
 - The listings return `Standing { rank, member, score }` rows, best first. Equal scores are in the order they were reached. To save standings, keep `all()`, and submit those rows in order to new standings with the same rules.
 - A count or an offset can be any Int from 0 up, so `top(Int.max_value())` lists everyone. A negative one is a mistake in the caller, and panics.
 - `remove`, `rank`, `score` and `around` return none for someone who isn't a member.
+- After a rename, whoever uses the old name next is a newcomer. Renaming someone who isn't a member, or a member to its own name, returns false. Giving a member another member's name fails with `NameTaken`. None of those three changes anything.
 - A score or a bound that isn't equal to itself, such as NaN, fails with `Incomparable`.
 - `passed` has those the member now outranks and didn't before, and `fell_behind` those who now outrank it and didn't before. So under shared ranks, drawing level passes nobody. A newcomer passes everyone below it, and falls behind nobody.
 
@@ -92,6 +94,7 @@ fn main() {
 | `record_and_report(member, amount, time)` | The same, and returns the `Report` for submitting the new total as a latest score, or none if it's too old. Its `counted` is false if the total is unchanged. |
 | `move_to(now)` | Moves now forward. Returns a `Shift { member, before, after }` for each member that lost an entry, in the order listed before the move. Each end is a `Place { rank, total }`, and `after` is none if the member dropped out. |
 | `remove(member)` | Forgets a member's entries, and returns its total. |
+| `rename(member, new_name)` | As for standings. The member also keeps its entries, which leave when they would have. |
 | `entries()` | Each `Entry { member, amount, time }`, by member in the listing's order, and oldest first. |
 | `rank`, `score`, `has`, `size`, `around`, `between`, `top`, `top_with_ties`, `page`, `all` | As for standings, with the total as the score. |
 
@@ -101,9 +104,9 @@ fn main() {
 - To save a chart, keep its `period`, `now`, `ties`, `better` and `entries()`. Record those entries in order into a new chart that's made with the rest.
 
 ## Speed
-A call takes logarithmic time, plus time for each row or member that it returns. That's on average for adding a member, since a hash table has to grow now and then. With a million Int members and scores, we measured about 2 µs for a rank, 4 to 7 µs for an update, and a peak of 200 MB for their part of the benchmark, test/million.stet. A report can name nearly everyone, so load large standings with `submit`.
+A call takes logarithmic time, plus time for each row or member that it returns. That's on average for adding or renaming a member, since a hash table has to grow now and then. With a million Int members and scores, we measured about 2 µs for a rank or a rename, 4 to 7 µs for an update, and a peak of 200 MB for their part of the benchmark, test/million.stet. A report can name nearly everyone, so load large standings with `submit`.
 
-A call on a chart takes logarithmic time, and at most that again for each entry or member that it drops or returns, however many ticks pass. Its memory follows the entries that count. To keep it so, its hash tables shrink now and then too, so the time to drop a member is also an average. With a million members of one entry each, we measured about 3 µs for a recording, 8 s for a move that drops them all, and a peak of 420 MB.
+A call on a chart takes logarithmic time, and at most that again for each entry or member that it drops or returns, however many ticks pass. A rename takes no longer for a member with many entries. A chart's memory follows the entries that count. To keep it so, its hash tables shrink now and then too, so the time to drop a member is also an average. With a million members of one entry each, we measured about 3 µs for a recording or a rename, 8 s for a move that drops them all, and a peak of 420 MB.
 
 ## What's proved
 - Each member is listed exactly once, in order of score and then of arrival.
@@ -112,16 +115,19 @@ A call on a chart takes logarithmic time, and at most that again for each entry 
 - A report names exactly the members that were passed or fallen behind, each once and in the listing's order.
 - A top list with ties never cuts a tied group apart, and only a tie makes it longer than was asked for.
 - A band has everyone within it and nobody else. A neighborhood, a page and a top list are the right stretch of the listing. Every row has its true rank.
-- Submitting the rows of `all()` to new standings with the same rules gives the same `all()`, ranks included. The two still list the same rows after any further updates and removals that both are given.
+- Submitting the rows of `all()` to new standings with the same rules gives the same `all()`, ranks included. The two still list the same rows after any further updates, removals and renames that both are given.
+- A renamed member has the score, the rank and the place in the listing that it had just before, and so has everyone else. The old name is then no member. A rename fails or returns false exactly when the rules above say so, and then nothing changes.
+- After any further updates, removals and renames, the new name has the score, the rank and the place that the old one would have had. With the two names swapped, the same changes count or are refused, and the same members and scores are listed in the same order.
 - The trees beneath the standings stay balanced, and a balanced tree of n items is at most 2.41 log2(n + 1) deep. That a call only walks down them a few times is tested, and not proved.
 - No index, lookup or sum goes wrong, however large a count you pass. The counts of members and of updates are checked at run time, against limits of 2^56 and 2^63, and so are the stack's depth and that a count you pass isn't negative.
 
 Of a chart:
-- After any calls, a member's total is exactly the sum of its accepted amounts within the period, since it was last removed. It has a total exactly when there's such an amount.
+- After any calls, a member's total is exactly the sum of its accepted amounts within the period, since it was last removed, under whatever names it has had. It has a total exactly when there's such an amount.
 - Moving now in one jump leaves the same listing and entries, order of ties included, as moving it there in any smaller steps. That order is the one that you get by applying the rule above a tick at a time.
 - `entries()` has every entry once, in the order given above. Recording them into a new chart is never refused, and gives the same listing and entries. The two then accept and refuse the same calls, and still have the same listing and entries after any that both are given.
 - A move reports exactly the members that lost an entry, each once and in the order listed before, with their ranks and totals from before and after.
 - A call is refused, or a recording is too old, exactly when the rules above say so, and then nothing changes. Any other recording lists the member as submitting its new total would. Recording or removing changes nobody else's entries.
+- What's said of a rename above holds in a chart too, whatever recordings and moves follow. The new name also has just the entries that the old one would have had.
 - No sum of amounts or difference of times overflows.
 
 The proofs are checked for Text members with Int or F64 scores, and for Int members with Text, `(Int, Int)`, `[Int; 3]` or `List<F64>` scores (proved.stet). A chart's are checked for Text and Int members. The bound on depth is checked for a tree of Ints, and a tree's shape doesn't depend on its items. Other types run the same code, but aren't proved here. If a claim of your own relies on the package, your release repeats the proofs that it needs for your types. That has worked for each type that we tried but `List<List<F64>>`, where such a claim has to be a `tested claim`.
@@ -130,6 +136,7 @@ The proofs are checked for Text members with Int or F64 scores, and for Int memb
 - That each call's work grows as Speed says. test/growth.py counts it on 500 and on 32,000 members or entries, with and without a huge tie, and test/million.stet has loose limits on the real time.
 - That a chart's memory follows its entries (test/memory.py).
 - That rebuilt standings and restored charts also give the old ones' reports, and their answers to the other queries.
+- That after a rename, the reports and the other queries are also what they would have been, but for the name.
 - A chart's queries, and the report of a recording. It gets those from proved standings of its totals, but handing them on is only tested.
 - That a program which adds the package releases and runs, with the examples above, with Decimal, record, Duration, list, tuple and Text scores, with a chart of records, and when it has a claim that relies on the package (test/users.sh).
 
