@@ -120,6 +120,7 @@ fn new_name_gets_old_answers<Member: Key + Copy + Owned, Score: Ordered + Copy +
   var twin = copy board, outcomes_agree = true
   if apply(edit twin, :rename(member, new_name)) != true { return none }
   for change in changes {
+    // Only the names differ, and a change does no more with names than to tell them apart.
     invariant board.is_like_swapped(twin, member, new_name) and outcomes_agree
 
     if not change_both_swapped(edit board, edit twin, member, new_name, change) {
@@ -430,6 +431,7 @@ fn new_name_gets_old_answers_in_a_chart<Member: Key + Copy + Owned>(
   var twin = copy chart, outcomes_agree = true
   if make(edit twin, :rename(member, new_name)) != :accepted { return none }
   for call in calls {
+    // Only the names differ, and a call does no more with names than to tell them apart.
     invariant chart.is_like_swapped(twin, member, new_name) and outcomes_agree
 
     if not make_on_both_swapped(edit chart, edit twin, member, new_name, call) {

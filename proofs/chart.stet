@@ -320,6 +320,8 @@ internal proof fn like_charts_record_alike<Member: Key + Copy + Owned>(
   }
 }
 
+// The lemmas from here on are about two charts in which the names `a` and `b` have changed places,
+// as they have after a rename.
 internal proof fn swapped_charts_answer_alike<Member: Key + Copy + Owned>(
   chart: Chart<Member>,
   twin: Chart<Member>,

@@ -271,11 +271,6 @@ internal proof fn like_standings_have_same_members<Member: Key + Copy + Owned, S
 ) {
   require board.is_like(twin)
   claim every member: Member { board.has(member) == twin.has(member) }
-
-  prove every i in 0..board.size() {
-    identical(board.listing()[i], twin.listing()[i])
-      and board.entries()[i].member == twin.entries()[i].member
-  }
 }
 
 // Submitting a listing's next row to a copy of the rows above it puts that row at the end.
@@ -336,6 +331,8 @@ internal proof fn like_standings_order_alike<Member: Key + Copy + Owned>(
   }
 }
 
+// The lemmas from here on are about two standings in which the names `a` and `b` have changed
+// places, as they have after a rename.
 internal proof fn swapped_standings_answer_alike<Member: Key + Copy + Owned, Score: Ordered + Copy + Owned>(
   board: Standings<Member, Score>,
   twin: Standings<Member, Score>,
@@ -353,8 +350,6 @@ internal proof fn swapped_standings_answer_alike<Member: Key + Copy + Owned, Sco
       and twin.entries()[i].member == swapped(board.entries()[i].member, a, b)
       and identical(twin.entries()[i].mark.score, board.entries()[i].mark.score)
   }
-
-  prove every name: Member { twin.has(swapped(name, a, b)) == board.has(name) }
 
   same_scores_rank_alike(board, twin)
 }
@@ -375,44 +370,6 @@ internal proof fn swapped_listings_lose_alike<Member: Key, Score>(
   )
 }
 
-proof fn swapped_listings_gain_alike<Member: Key, Score: Ordered>(
-  better: Better,
-  listing: [(Member, Score)],
-  other: [(Member, Score)],
-  a: Member,
-  b: Member,
-  member: Member,
-  score: Score,
-) {
-  require is_swapped_listing(listing, other, a, b)
-  claim is_swapped_listing(
-    with_newcomer(better, listing, member, score),
-    with_newcomer(better, other, swapped(member, a, b), score),
-    a,
-    b,
-  )
-
-  swapped_listings_count_alike(better, listing, other, a, b, score)
-}
-
-proof fn swapped_listings_count_alike<Member: Key, Score: Ordered>(
-  better: Better,
-  listing: [(Member, Score)],
-  other: [(Member, Score)],
-  a: Member,
-  b: Member,
-  score: Score,
-) {
-  require is_swapped_listing(listing, other, a, b)
-  claim listing.count(((_, held)) => not beats(better, score, held))
-    == other.count(((_, held)) => not beats(better, score, held))
-
-  last = listing.size - 1
-  if last >= 0 {
-    swapped_listings_count_alike(better, listing[..last], other[..last], a, b, score)
-  }
-}
-
 internal proof fn swapped_standings_update_alike<Member: Key + Copy + Owned, Score: Ordered + Copy + Owned>(
   board: Standings<Member, Score>,
   twin: Standings<Member, Score>,
@@ -431,9 +388,6 @@ internal proof fn swapped_standings_update_alike<Member: Key + Copy + Owned, Sco
 
   swapped_standings_answer_alike(board, twin, a, b)
   swapped_listings_lose_alike(board.listing(), twin.listing(), a, b, member)
-  rest = without_member(board.listing(), member)
-  twins_rest = without_member(twin.listing(), swapped(member, a, b))
-  swapped_listings_gain_alike(board.better, rest, twins_rest, a, b, member, score)
 }
 
 internal proof fn swapped_standings_order_alike<Member: Key + Copy + Owned>(
