@@ -109,35 +109,38 @@ A call takes logarithmic time, plus time for each row or member that it returns.
 A call on a chart takes logarithmic time, and at most that again for each entry or member that it drops or returns, however many ticks pass. A rename takes no longer for a member with many entries. A chart's memory follows the entries that count. To keep it so, its hash tables shrink now and then too, so the time to drop a member is also an average. With a million members of one entry each, we measured about 3 µs for a recording or a rename, 8 s for a move that drops them all, and a peak of 420 MB.
 
 ## What's proved
-- Each member is listed exactly once, in order of score and then of arrival.
-- A score counts exactly when the chosen rule says so. One that counts puts the member right below everyone else whose score is at least as good. Submitting or removing changes nobody else's score or arrival. A score that's refused or doesn't count changes nothing.
-- With gaps, a rank is one more than the number of members with better scores. Without gaps, it's one more than the number of different better scores. Under first-come, it's the member's place in the listing. In all three, one member has a better rank than another exactly when it's ahead.
+Of standings:
+- Each member is listed exactly once, best first. Equal scores are in the order they were reached.
+- A score counts exactly when the chosen rule says so. One that counts puts the member right below everyone else whose score is at least as good. Submitting or removing changes nobody else's score, and leaves the others in the same order. A score that's refused or doesn't count changes nothing.
+- With gaps, a rank is one more than the number of members with better scores. Without gaps, it's one more than the number of different better scores. Under first-come, it's the member's place in the listing. One member has a better rank than another exactly when its score is better, or under first-come when it got to the same score first.
 - A report names exactly the members that were passed or fallen behind, each once and in the listing's order.
 - A top list with ties never cuts a tied group apart, and only a tie makes it longer than was asked for.
 - A band has everyone within it and nobody else. A neighborhood, a page and a top list are the right stretch of the listing. Every row has its true rank.
 - Submitting the rows of `all()` to new standings with the same rules gives the same `all()`, ranks included. The two still list the same rows after any further updates, removals and renames that both are given.
 - A renamed member has the score, the rank and the place in the listing that it had just before, and so has everyone else. The old name is then no member. A rename fails or returns false exactly when the rules above say so, and then nothing changes.
-- After any further updates, removals and renames, the new name has the score, the rank and the place that the old one would have had. With the two names swapped, the same changes count or are refused, and the same members and scores are listed in the same order.
+- From then on, the new name has the score, the rank and the place that the old one would have had, whatever updates, removals and renames follow. This assumes that later calls use the new name where they would have used the old one, and the other way round. Each then counts or is refused just as it would have, and the listing differs only in those names.
 - The trees beneath the standings stay balanced, and a balanced tree of n items is at most 2.41 log2(n + 1) deep. That a call only walks down them a few times is tested, and not proved.
-- No index, lookup or sum goes wrong, however large a count you pass. The counts of members and of updates are checked at run time, against limits of 2^56 and 2^63, and so are the stack's depth and that a count you pass isn't negative.
+- No index, lookup or sum goes wrong, however large a count you pass. A call can still panic on a negative count, on more than 2^56 members or 2^63 updates, or if the stack runs out.
 
 Of a chart:
 - After any calls, a member's total is exactly the sum of its accepted amounts within the period, since it was last removed, under whatever names it has had. It has a total exactly when there's such an amount.
 - Moving now in one jump leaves the same listing and entries, order of ties included, as moving it there in any smaller steps. That order is the one that you get by applying the rule above a tick at a time.
 - `entries()` has every entry once, in the order given above. Recording them into a new chart is never refused, and gives the same listing and entries. The two then accept and refuse the same calls, and still have the same listing and entries after any that both are given.
-- A move reports exactly the members that lost an entry, each once and in the order listed before, with their ranks and totals from before and after.
+- A move reports exactly the members that lost an entry, each once and in the order listed before. It gives their totals before and after, and the ranks that `rank` returns then. That a chart's `rank` is right is only tested.
 - A call is refused, or a recording is too old, exactly when the rules above say so, and then nothing changes. Any other recording lists the member as submitting its new total would. Recording or removing changes nobody else's entries.
 - What's said of a rename above holds in a chart too, whatever recordings and moves follow. The new name also has just the entries that the old one would have had.
 - No sum of amounts or difference of times overflows.
 
-The proofs are checked for Text members with Int or F64 scores, and for Int members with Text, `(Int, Int)`, `[Int; 3]` or `List<F64>` scores (proved.stet). A chart's are checked for Text and Int members. The bound on depth is checked for a tree of Ints, and a tree's shape doesn't depend on its items. Other types run the same code, but aren't proved here. If a claim of your own relies on the package, your release repeats the proofs that it needs for your types. That has worked for each type that we tried but `List<List<F64>>`, where such a claim has to be a `tested claim`.
+Standings are proved for Text members with Int or F64 scores, and for Int members with Text, `(Int, Int)`, `[Int; 3]` or `List<F64>` scores (proved.stet). A chart is proved for Text and Int members. The bound on depth is proved for a tree of Ints, and a tree's shape doesn't depend on its items. Other types run the same code, but aren't proved here.
+
+If a function of yours has a claim and calls the package, your release may repeat the package's proofs for your types. That works for most types that we tried. It fails for some scores with floats in arrays or nested lists: `[F64; 3]`, `[F32; 3]`, `[[F64; 2]; 2]`, `List<[F64; 2]>` and `List<List<F64>>`. For those, write `tested claim`, or make the score a tuple or a flat list of floats.
 
 ## What's only tested
 - That each call's work grows as Speed says. test/growth.py counts it on 500 and on 32,000 members or entries, with and without a huge tie, and test/million.stet has loose limits on the real time.
 - That a chart's memory follows its entries (test/memory.py).
 - That rebuilt standings and restored charts also give the old ones' reports, and their answers to the other queries.
 - That after a rename, the reports and the other queries are also what they would have been, but for the name.
-- A chart's queries, and the report of a recording. It gets those from proved standings of its totals, but handing them on is only tested.
+- A chart's queries other than `score` and `entries`, and the report of a recording. The chart gets those from proved standings of its totals, but handing them on is only tested.
 - That a program which adds the package releases and runs, with the examples above, with Decimal, record, Duration, list, tuple and Text scores, with a chart of records, and when it has a claim that relies on the package (test/users.sh).
 
 Every call on standings is also compared with a slow model on generated histories (tests/model.tests), and so are a chart's changes, reports, ranks, listing and entries (tests/chart_model.tests).
