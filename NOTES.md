@@ -1,9 +1,5 @@
 # Notes
 
-## Open questions
-- **What should a rename do if the new name is another member's?** The ticket doesn't say. Today it fails with `NameTaken` and changes nothing, since replacing or merging the two would change the other member's score, against rule 1. A user who wants to replace that member removes it first.
-- **Does renaming a member to its own name count as a rename?** Today it doesn't. Like a repeated score, it changes nothing and returns false, and isn't a failure.
-
 ## Rules that must always hold
 1. I'm listed once, with the score that counts: my latest or my best, as was chosen, or my total in a chart. Nobody else's update changes it.
 2. Nobody with a worse score is listed above me, and among equal scores whoever got there first is listed first.
@@ -16,16 +12,18 @@
 9. Standings that are rebuilt from `all()` with the same rules go on exactly as the old ones would.
 10. Once I'm renamed, I have the score, the rank and the place in the listing that I had just before, and in a chart my entries. Whoever uses my old name next is a newcomer.
 11. From then on, my new name gets the answers that my old one would have got. The other rules follow me through a rename.
+12. Renaming me to another member's name fails, and changes nothing.
+13. Renaming me to my own name changes nothing, tells the caller that nobody was renamed, and isn't a failure.
 
 In a chart:
 
-12. My total is exactly the sum of my accepted amounts with now − period < time ≤ now, since I was last removed. I'm listed exactly while I have such an entry, even a zero.
-13. Moving now in one jump leaves the same chart, order of ties included, as moving it there in any smaller steps.
-14. A chart that's restored from `entries()`, with the same rules and now, goes on exactly as the old one would.
-15. Entries leave in order of time, and those of one time leave together. If that changes my total, I get to the new one after those who keep it. Members that get there together stay in the order they had just before.
-16. A move reports each member that lost an entry, once, in the order listed before the move, with its rank and total before and after the whole move.
-17. A time after now, a move backward, and a recording that would take my entries over 2^63 − 1, signs ignored, are each refused in their own way, and change nothing. A recording that's too old changes nothing either, and isn't a failure.
-18. Memory follows the entries that count, and not the number of recordings, removals or renames ever made.
+14. My total is exactly the sum of my accepted amounts with now − period < time ≤ now, since I was last removed. I'm listed exactly while I have such an entry, even a zero.
+15. Moving now in one jump leaves the same chart, order of ties included, as moving it there in any smaller steps.
+16. A chart that's restored from `entries()`, with the same rules and now, goes on exactly as the old one would.
+17. Entries leave in order of time, and those of one time leave together. If that changes my total, I get to the new one after those who keep it. Members that get there together stay in the order they had just before.
+18. A move reports each member that lost an entry, once, in the order listed before the move, with its rank and total before and after the whole move.
+19. A time after now, a move backward, and a recording that would take my entries over 2^63 − 1, signs ignored, are each refused in their own way, and change nothing. A recording that's too old changes nothing either, and isn't a failure.
+20. Memory follows the entries that count, and not the number of recordings, removals or renames ever made.
 
 ## Other rules
 - Sharing a rank isn't passing. A leader that drops into a tie reports nobody, though the runner-up becomes joint first.

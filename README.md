@@ -22,6 +22,8 @@ fn main() {
 }
 ```
 
+A program that says `must not panic` can't be released with this package, since that forbids every panic in the package too, and its tree is recursive. One that says `must only panic explicitly` can.
+
 demo/main.stet is a longer example, which `stet run demo/main.stet` builds and runs.
 
 ## Choosing the rules
