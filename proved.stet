@@ -201,11 +201,18 @@ pub fn with_pairs(member: Int, score: (Int, Int)) { call_everything(member, scor
 
 pub fn with_texts(member: Int, score: Text) { call_everything(member, score) }
 
-// A user who relies on a claim repeats the proofs for their own type of score. These two are
-// compared item by item, so they only pass if the proofs go by the laws of an order.
+// A user's release may repeat the proofs for their own type of score. The rest of these are
+// compared item by item, so they only pass if the proofs go by the laws of an order, and never look
+// inside a score. Floats are the hardest, since equal ones needn't be identical.
 pub fn with_arrays(member: Int, score: [Int; 3]) { call_everything(member, score) }
 
 pub fn with_lists_of_floats(member: Int, score: List<F64>) { call_everything(member, score) }
+
+pub fn with_arrays_of_floats(member: Text, score: [F64; 3]) { call_everything(member, score) }
+
+pub fn with_nested_floats(member: Text, score: List<List<[F32; 2]>>) {
+  call_everything(member, score)
+}
 
 // A recording is a member, an amount and a time.
 type Call<Member> =
