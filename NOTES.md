@@ -14,16 +14,17 @@
 11. From then on, my new name gets the answers that my old one would have got. The other rules follow me through a rename.
 12. Renaming me to another member's name fails, and changes nothing.
 13. Renaming me to my own name changes nothing, tells the caller that nobody was renamed, and isn't a failure.
+14. A score type that the package accepts doesn't stop my release, unless README.md names that limit.
 
 In a chart:
 
-14. My total is exactly the sum of my accepted amounts with now − period < time ≤ now, since I was last removed. I'm listed exactly while I have such an entry, even a zero.
-15. Moving now in one jump leaves the same chart, order of ties included, as moving it there in any smaller steps.
-16. A chart that's restored from `entries()`, with the same rules and now, goes on exactly as the old one would.
-17. Entries leave in order of time, and those of one time leave together. If that changes my total, I get to the new one after those who keep it. Members that get there together stay in the order they had just before.
-18. A move reports each member that lost an entry, once, in the order listed before the move, with its rank and total before and after the whole move.
-19. A time after now, a move backward, and a recording that would take my entries over 2^63 − 1, signs ignored, are each refused in their own way, and change nothing. A recording that's too old changes nothing either, and isn't a failure.
-20. Memory follows the entries that count, and not the number of recordings, removals or renames ever made.
+15. My total is exactly the sum of my accepted amounts with now − period < time ≤ now, since I was last removed. I'm listed exactly while I have such an entry, even a zero.
+16. Moving now in one jump leaves the same chart, order of ties included, as moving it there in any smaller steps.
+17. A chart that's restored from `entries()`, with the same rules and now, goes on exactly as the old one would.
+18. Entries leave in order of time, and those of one time leave together. If that changes my total, I get to the new one after those who keep it. Members that get there together stay in the order they had just before.
+19. A move reports each member that lost an entry, once, in the order listed before the move, with its rank and total before and after the whole move.
+20. A time after now, a move backward, and a recording that would take my entries over 2^63 − 1, signs ignored, are each refused in their own way, and change nothing. A recording that's too old changes nothing either, and isn't a failure.
+21. Memory follows the entries that count, and not the number of recordings, removals or renames ever made.
 
 ## Other rules
 - Sharing a rank isn't passing. A leader that drops into a tie reports nobody, though the runner-up becomes joint first.

@@ -133,9 +133,9 @@ Of a chart:
 - What's said of a rename above holds in a chart too, whatever recordings and moves follow. The new name also has just the entries that the old one would have had.
 - No sum of amounts or difference of times overflows.
 
-Standings are proved for Text members with Int or F64 scores, and for Int members with Text, `(Int, Int)`, `[Int; 3]` or `List<F64>` scores (proved.stet). A chart is proved for Text and Int members. The bound on depth is proved for a tree of Ints, and a tree's shape doesn't depend on its items. Other types run the same code, but aren't proved here.
+Standings are proved for Text members with Int, F64, `[F64; 3]` or `List<List<[F32; 2]>>` scores, and for Int members with Text, `(Int, Int)`, `[Int; 3]` or `List<F64>` scores (proved.stet). A chart is proved for Text and Int members. The bound on depth is proved for a tree of Ints, and a tree's shape doesn't depend on its items. Other types run the same code, but aren't proved here.
 
-If a function of yours has a claim and calls the package, your release may repeat the package's proofs for your types. That works for most types that we tried. It fails for some scores with floats in arrays or nested lists: `[F64; 3]`, `[F32; 3]`, `[[F64; 2]; 2]`, `List<[F64; 2]>` and `List<List<F64>>`. For those, write `tested claim`, or make the score a tuple or a flat list of floats.
+Your release may repeat the package's proofs for your own types, if your program has any claim, or says `must only panic explicitly` and needs the package's claims to show that.
 
 ## What's only tested
 - That each call's work grows as Speed says. test/growth.py counts it on 500 and on 32,000 members or entries, with and without a huge tie, and test/million.stet has loose limits on the real time.
@@ -143,6 +143,6 @@ If a function of yours has a claim and calls the package, your release may repea
 - That rebuilt standings and restored charts also give the old ones' reports, and their answers to the other queries.
 - That after a rename, the reports and the other queries are also what they would have been, but for the name.
 - A chart's queries other than `score` and `entries`, and the report of a recording. The chart gets those from proved standings of its totals, but handing them on is only tested.
-- That a program which adds the package releases and runs, with the examples above, with Decimal, record, Duration, list, tuple and Text scores, with a chart of records, and when it has a claim that relies on the package (test/users.sh).
+- That a program which adds the package releases and runs, with the examples above, with Decimal, record, Duration, list, tuple and Text scores, with a chart of records, and when it has a claim that relies on the package (test/users.sh). slow/scores.sh does the same for scores with floats in arrays and nested lists.
 
 Every call on standings is also compared with a slow model on generated histories (tests/model.tests), and so are a chart's changes, reports, ranks, listing and entries (tests/chart_model.tests).

@@ -74,7 +74,7 @@ pub type Standings<Member: Key + Copy + Owned, Score: Ordered + Copy + Owned> {
   claim if @ties == :shared_without_gaps { are_levels_of(@better, @levels.items(), @order.items()) }
   claim @order.is_balanced() and @levels.is_balanced()
   claim every entry in @order.items() {
-    entry.mark.score == entry.mark.score and entry.mark.arrival < @next_arrival
+    draws(entry.mark.score, entry.mark.score) and entry.mark.arrival < @next_arrival
   }
 
 pub fn Standings.new(
@@ -177,7 +177,9 @@ pub fn Standings.top_with_ties(self, count: Count) -> List<Standing<Member, Scor
   }
 
   // Only a tie makes the list longer.
-  claim every i in count..result.size { count > 0 and result[i].score == result[count - 1].score }
+  claim every i in count..result.size {
+    count > 0 and draws(result[i].score, result[count - 1].score)
+  }
 
   if count == 0 or count >= @size() { return @top(count) }
   @rows(0, @count_as_good(@order.at(count - 1).mark.score))
@@ -219,7 +221,7 @@ pub fn Standings.between(self, low: Score, high: Score) -> List<Standing<Member,
     }
   }
 
-  if low != low or high != high { fail Incomparable {} }
+  if not is_comparable(low) or not is_comparable(high) { fail Incomparable {} }
   proof band_lies_between_bounds(@better, @entries(), low, high)
   if high < low { return [] }
   match @better {
@@ -239,10 +241,10 @@ pub fn Standings.submit(edit self, member: Member, score: Score) -> ignorable Bo
     identical(@listing(), (old self).listing_after(member, score))
   }
 
-  if score != score { fail Incomparable {} }
+  if not is_comparable(score) { fail Incomparable {} }
   if @score(member) is some(held) {
     counts = match @keep {
-      :latest => score != held
+      :latest => not are_equal(score, held)
       :best => @better.prefers(score, held)
     }
 
@@ -317,12 +319,14 @@ pub fn Standings.remove(edit self, member: Member) -> ignorable Score? {
     levels_after_removal(@better, @levels.items(), @order.items(), position)
   }
 
+  proof row_goes_with_entry(old self, position)
+  proof entry_goes_with_mark(@better, @order.items(), old @marks, position, @marks)
   _ = @order.remove(position)
   prove lists_exactly(@order.items(), @marks)
   if @ties == :shared_without_gaps and not is_held_beside(@order, position, mark.score) {
     proof held_beside_or_nowhere(@better, @order.items(), position, mark)
     level = @better.level_for(mark.score, @levels)
-    prove level < @levels.size and @levels.items()[level] == mark.score
+    prove level < @levels.size and draws(@levels.items()[level], mark.score)
     prove are_levels_of(@better, @levels.items().without(level), @order.items())
     _ = @levels.remove(level)
   }
@@ -356,10 +360,13 @@ pub fn Standings.rename(edit self, member: Member, new_name: Member) -> ignorabl
   mark = @marks.swap_remove(member) else never
   position = @better.position_for(mark, @order)
   prove position < @order.size and identical(@order.items()[position], Entry { member, mark })
+  proof entry_goes_with_mark(@better, @order.items(), old @marks, position, @marks)
   _ = @order.remove(position)
-  prove lists_exactly(@order.items(), @marks)
+  spec others = @order.items()
+  spec their_marks = @marks
   @order.insert(position, Entry { member: new_name, mark })
   @marks[new_name] = mark
+  proof entry_comes_with_mark(others, their_marks, position, @order.items()[position], @marks)
   prove lists_exactly(@order.items(), @marks)
   prove every i, entry in (old self).entries() {
     @order.items()[i].member == swapped(entry.member, member, new_name)
@@ -402,7 +409,7 @@ internal fn Standings.shrink_to_fit(edit self) {
 }
 
 fn Standings.add(edit self, member: Member, score: Score) {
-  require not @has(member) and score == score
+  require not @has(member) and is_comparable(score)
   claim identical(@marks.get(member), some(Mark { score, arrival: old @next_arrival }))
   claim @differs_only_in(member, old self)
   claim identical(@listing(), with_newcomer(@better, (old self).listing(), member, score))
@@ -410,15 +417,25 @@ fn Standings.add(edit self, member: Member, score: Score) {
   mark = Mark { score, arrival: @next_arrival }
   position = @better.position_for(mark, @order)
   prove splits_at(@listing(), position, ((_, held)) => not beats(@better, score, held))
+  proof if @ties == :shared_without_gaps {
+    levels_after_arrival(@better, @levels.items(), @order.items(), position, Entry { member, mark })
+  }
+
   if @ties == :shared_without_gaps and not is_held_beside(@order, position, score) {
     proof held_beside_or_nowhere(@better, @order.items(), position, mark)
     level = @better.level_for(score, @levels)
-    proof levels_after_arrival(@better, @levels.items(), level, score)
     @levels.insert(level, score)
   }
 
   @order.insert(position, Entry { member, mark })
   @marks[member] = mark
+  proof entry_comes_with_mark(
+    (old self).entries(),
+    old @marks,
+    position,
+    @order.items()[position],
+    @marks,
+  )
   @next_arrival += 1
 }
 
@@ -435,7 +452,7 @@ fn Standings.rows(self, start: Int, end: Int) -> List<Standing<Member, Score>> {
     position = start + done
     rank = if rows.last() is some(above) {
       proof rank_follows_from_above(self, position, @entries()[position - 1].mark, entry.mark)
-      is_tied = above.score == entry.mark.score
+      is_tied = are_equal(above.score, entry.mark.score)
       match @ties {
         :shared_with_gaps => if is_tied { above.rank } else { position + 1 }
         :shared_without_gaps => if is_tied { above.rank } else { above.rank + 1 }
@@ -458,7 +475,7 @@ fn Standings.crossed(
   old_mark: Mark<Score>?,
   mark: Mark<Score>,
 ) -> (List<Member>, List<Member>) {
-  require mark.score == mark.score, if old_mark is some(was) { was.score == was.score }
+  require is_comparable(mark.score), if old_mark is some(was) { is_comparable(was.score) }
   claim every other: Member {
     result.0.has(other)
       == (@marks.get(other) is some(theirs)
@@ -480,12 +497,20 @@ fn Standings.crossed(
   (ahead, not_behind) = @bounds_of(mark)
   was = old_mark else return (@members(not_behind, @size()), [])
   (were_ahead, were_not_behind) = @bounds_of(was)
+  prove every i, entry in @entries() {
+    @marks.get(entry.member) is some(theirs)
+      and @is_ahead(mark, theirs) == (i >= not_behind)
+      and @is_ahead(was, theirs) == (i >= were_not_behind)
+      and @is_ahead(theirs, mark) == (i < ahead)
+      and @is_ahead(theirs, was) == (i < were_ahead)
+  }
+
   (@members(not_behind, were_not_behind), @members(were_ahead, ahead))
 }
 
 // Returns how many members are ahead of a mark, and how many are ahead of it or level with it.
 fn Standings.bounds_of(self, mark: Mark<Score>) -> (Size, Size) {
-  require mark.score == mark.score
+  require is_comparable(mark.score)
   claim splits_at(@entries(), result.0, entry => @is_ahead(entry.mark, mark))
   claim splits_at(@entries(), result.1, entry => not @is_ahead(mark, entry.mark))
 
@@ -513,7 +538,7 @@ fn Standings.members(self, start: Size, end: Size) -> List<Member> {
 }
 
 fn Standings.rank_of(self, mark: Mark<Score>) -> Int {
-  require mark.score == mark.score
+  require is_comparable(mark.score)
   claim result == @true_rank(mark)
 
   1 + match @ties {
@@ -524,14 +549,14 @@ fn Standings.rank_of(self, mark: Mark<Score>) -> Int {
 }
 
 fn Standings.count_better(self, score: Score) -> Size {
-  require score == score
+  require is_comparable(score)
   claim splits_at(@entries(), result, entry => beats(@better, entry.mark.score, score))
 
   @order.partition_point(entry => @better.prefers(entry.mark.score, score))
 }
 
 fn Standings.count_as_good(self, score: Score) -> Size {
-  require score == score
+  require is_comparable(score)
   claim splits_at(@entries(), result, entry => not beats(@better, score, entry.mark.score))
 
   @order.partition_point(entry => not @better.prefers(score, entry.mark.score))
@@ -545,8 +570,21 @@ fn is_held_beside<Member: Owned, Score: Ordered + Owned>(
 ) -> Bool {
   require position <= order.size
 
-  (position > 0 and order.at(position - 1).mark.score == score)
-    or (position < order.size and order.at(position).mark.score == score)
+  (position > 0 and are_equal(order.at(position - 1).mark.score, score))
+    or (position < order.size and are_equal(order.at(position).mark.score, score))
+}
+
+// The code compares scores by this and the next two, so that the proofs needn't look inside them.
+fn are_equal<Score: Ordered>(score: Score, other: Score) -> Bool {
+  claim result == draws(score, other)
+
+  score == other
+}
+
+fn is_comparable<Score: Ordered>(score: Score) -> Bool {
+  claim result == draws(score, score)
+
+  are_equal(score, score)
 }
 
 fn Better.prefers<Score: Ordered>(self, score: Score, other: Score) -> Bool {
@@ -559,7 +597,7 @@ fn Better.prefers<Score: Ordered>(self, score: Score, other: Score) -> Bool {
 }
 
 fn Better.lists_above<Score: Ordered>(self, mark: Mark<Score>, other: Mark<Score>) -> Bool {
-  if mark.score == other.score {
+  if are_equal(mark.score, other.score) {
     mark.arrival < other.arrival
   } else {
     @prefers(mark.score, other.score)
@@ -572,7 +610,7 @@ fn Better.position_for<Member: Owned, Score: Ordered + Owned>(
   mark: Mark<Score>,
   order: Sequence<Entry<Member, Score>>,
 ) -> Size {
-  require mark.score == mark.score
+  require is_comparable(mark.score)
   claim if is_best_first(self, order.items()) {
     splits_at(order.items(), result, entry => is_listed_above(self, entry.mark, mark))
   }
@@ -582,7 +620,7 @@ fn Better.position_for<Member: Owned, Score: Ordered + Owned>(
 
 // Returns where a score is among the levels, or would be.
 fn Better.level_for<Score: Ordered + Owned>(self, score: Score, levels: Sequence<Score>) -> Size {
-  require score == score
+  require is_comparable(score)
   claim if is_falling(self, levels.items()) {
     splits_at(levels.items(), result, level => beats(self, level, score))
   }
@@ -661,12 +699,19 @@ internal spec fn Standings.listing_after(self, member: Member, score: Score) -> 
   with_newcomer(@better, without_member(@listing(), member), member, score)
 }
 
-// The proofs go by this function's laws, in proofs/standings.stet. If they looked inside it, they'd
-// get lost in how an array or a list is compared.
+// The proofs go by the laws of this function and the next, in proofs/standings.stet. If they looked
+// inside either, they'd get lost in how an array or a list is compared.
 spec fn beats<Score: Ordered>(better: Better, score: Score, other: Score) -> Bool {
   opaque
 
   if better == :higher { score > other } else { score < other }
+}
+
+// A score that has a NaN in it draws with nothing, not even itself.
+spec fn draws<Score: Ordered>(score: Score, other: Score) -> Bool {
+  opaque
+
+  score == other
 }
 
 spec fn is_listed_above<Score: Ordered>(
@@ -675,7 +720,7 @@ spec fn is_listed_above<Score: Ordered>(
   other: Mark<Score>,
 ) -> Bool {
   beats(better, mark.score, other.score)
-    or (mark.score == other.score and mark.arrival < other.arrival)
+    or (draws(mark.score, other.score) and mark.arrival < other.arrival)
 }
 
 spec fn is_best_first<Member, Score: Ordered>(
@@ -727,10 +772,10 @@ spec fn are_levels_of<Member, Score: Ordered>(
 ) -> Bool {
   is_falling(better, levels)
     and (every level in levels {
-      any entry in entries { entry.mark.score == level }
+      any entry in entries { draws(entry.mark.score, level) }
     })
     and every entry in entries {
-      any level in levels { entry.mark.score == level }
+      any level in levels { draws(entry.mark.score, level) }
     }
 }
 

@@ -1,19 +1,91 @@
 // Lemmas that help the prover. The claims that they support are in standings.stet.
 part of standings
 
-// This and the next are the laws of an order. The prover applies them wherever it meets `beats`.
+// A user's release may have to repeat these first lemmas for a deeply nested score, item by item.
+// So each says as little as it can.
+proof fn less_is_one_way<Score: Ordered>(a: Score, b: Score) {
+  claim if a < b { not (b < a) and a != b and b != a }
+}
+
+proof fn less_or_equal_or_greater<Score: Ordered>(a: Score, b: Score) {
+  claim if a == a and b == b { a < b or b < a or a == b }
+}
+
+proof fn less_carries_over<Score: Ordered>(a: Score, b: Score, c: Score) {
+  claim if a < b and b < c { a < c }
+}
+
+proof fn equals_are_less_alike<Score: Ordered>(a: Score, b: Score, c: Score) {
+  claim if a == b and b < c { a < c }
+}
+
+proof fn equals_are_greater_alike<Score: Ordered>(a: Score, b: Score, c: Score) {
+  claim if a < b and b == c { a < c }
+}
+
+proof fn identical_scores_draw<Score: Ordered>(a: Score, b: Score) {
+  claim if identical(a, b) and draws(a, a) { draws(a, b) }
+}
+
+// The lemmas with an `about` are the laws of an order. The prover applies them wherever it meets
+// `draws` or `beats`.
+proof fn drawing_is_mutual<Score: Ordered>(a: Score, b: Score) {
+  about draws(a, b)
+  claim if draws(a, b) { draws(b, a) and draws(a, a) and draws(b, b) }
+}
+
+proof fn drawing_carries_over<Score: Ordered>(a: Score, b: Score, c: Score) {
+  about draws(a, b), draws(b, c)
+  claim if draws(a, b) and draws(b, c) { draws(a, c) }
+}
+
 proof fn beating_is_one_way<Score: Ordered>(better: Better, a: Score, b: Score) {
   about beats(better, a, b)
-  claim if beats(better, a, b) { not beats(better, b, a) and a != b and b != a }
-  claim if a == a and b == b { beats(better, a, b) or beats(better, b, a) or a == b }
+  claim if beats(better, a, b) {
+    not beats(better, b, a) and not draws(a, b) and not draws(b, a)
+  }
+
+  claim if draws(a, a) and draws(b, b) { beats(better, a, b) or beats(better, b, a) or draws(a, b) }
+
+  less_is_one_way(a, b)
+  less_is_one_way(b, a)
+  less_or_equal_or_greater(a, b)
+}
+
+proof fn drawn_scores_beat_alike<Score: Ordered>(better: Better, a: Score, b: Score, c: Score) {
+  about draws(a, b), beats(better, b, c)
+  claim if draws(a, b) and beats(better, b, c) { beats(better, a, c) }
+
+  if better == :higher { equals_are_greater_alike(c, b, a) } else { equals_are_less_alike(a, b, c) }
+}
+
+proof fn drawn_scores_lose_alike<Score: Ordered>(better: Better, a: Score, b: Score, c: Score) {
+  about beats(better, a, b), draws(b, c)
+  claim if beats(better, a, b) and draws(b, c) { beats(better, a, c) }
+
+  if better == :higher { equals_are_less_alike(c, b, a) } else { equals_are_greater_alike(a, b, c) }
 }
 
 proof fn beating_carries_over<Score: Ordered>(better: Better, a: Score, b: Score, c: Score) {
   about beats(better, a, b), beats(better, b, c)
+  claim if beats(better, a, b) and beats(better, b, c) { beats(better, a, c) }
+
+  if better == :higher { less_carries_over(c, b, a) } else { less_carries_over(a, b, c) }
+}
+
+proof fn no_score_is_off_the_scale<Score: Ordered>(better: Better, a: Score, b: Score, c: Score) {
   about beats(better, a, b), beats(better, a, c)
   about beats(better, a, c), beats(better, b, c)
-  claim if beats(better, a, b) and beats(better, b, c) { beats(better, a, c) }
-  claim if b == b and beats(better, a, c) { beats(better, a, b) or beats(better, b, c) }
+  claim if draws(a, a) and draws(b, b) and beats(better, a, c) {
+    beats(better, a, b) or beats(better, b, c)
+  }
+}
+
+proof fn at_most_is_not_greater<Score: Ordered>(better: Better, low: Score, high: Score) {
+  require draws(low, low) and draws(high, high)
+  claim (low <= high) == not (high < low)
+  claim (high < low)
+    == if better == :higher { beats(better, low, high) } else { beats(better, high, low) }
 }
 
 // A band is given in terms of `<=`, and this puts it in terms of `beats`.
@@ -23,8 +95,8 @@ proof fn band_lies_between_bounds<Member, Score: Ordered>(
   low: Score,
   high: Score,
 ) {
-  require low == low and high == high
-  require every entry in entries { entry.mark.score == entry.mark.score }
+  require draws(low, low) and draws(high, high)
+  require every entry in entries { draws(entry.mark.score, entry.mark.score) }
 
   spec best = if better == :higher { high } else { low }
   spec worst = if better == :higher { low } else { high }
@@ -32,7 +104,12 @@ proof fn band_lies_between_bounds<Member, Score: Ordered>(
   claim every entry in entries {
     (low <= entry.mark.score <= high)
       == (not beats(better, entry.mark.score, best) and not beats(better, worst, entry.mark.score))
+  } by {
+    at_most_is_not_greater(better, low, entry.mark.score)
+    at_most_is_not_greater(better, entry.mark.score, high)
   }
+
+  at_most_is_not_greater(better, low, high)
 }
 
 proof fn held_beside_or_nowhere<Member, Score: Ordered>(
@@ -43,9 +120,9 @@ proof fn held_beside_or_nowhere<Member, Score: Ordered>(
 ) {
   require is_best_first(better, entries)
   require splits_at(entries, position, entry => is_listed_above(better, entry.mark, mark))
-  require position == 0 or entries[position - 1].mark.score != mark.score
-  require position == entries.size or entries[position].mark.score != mark.score
-  claim every entry in entries { entry.mark.score != mark.score }
+  require position == 0 or not draws(entries[position - 1].mark.score, mark.score)
+  require position == entries.size or not draws(entries[position].mark.score, mark.score)
+  claim every entry in entries { not draws(entry.mark.score, mark.score) }
 }
 
 proof fn rank_follows_from_above<Member: Key + Copy + Owned, Score: Ordered + Copy + Owned>(
@@ -59,7 +136,7 @@ proof fn rank_follows_from_above<Member: Key + Copy + Owned, Score: Ordered + Co
   require identical(above, board.entries()[position - 1].mark)
   require identical(mark, board.entries()[position].mark)
   claim board.true_rank(mark)
-    == if board.ties != :first_come and above.score == mark.score {
+    == if board.ties != :first_come and draws(above.score, mark.score) {
       board.true_rank(above)
     } else if board.ties == :shared_without_gaps {
       board.true_rank(above) + 1
@@ -73,7 +150,7 @@ proof fn rank_follows_from_above<Member: Key + Copy + Owned, Score: Ordered + Co
       position,
       other => is_listed_above(board.better, other.mark, mark),
     )
-  } else if above.score != mark.score {
+  } else if not draws(above.score, mark.score) {
     if board.ties == :shared_with_gaps {
       prove splits_at(
         board.entries(),
@@ -82,7 +159,7 @@ proof fn rank_follows_from_above<Member: Key + Copy + Owned, Score: Ordered + Co
       )
     } else {
       levels = board.levels.items()
-      if levels.find_where(level => level == above.score) is some(at) {
+      if levels.find_where(level => draws(level, above.score)) is some(at) {
         prove splits_at(levels, at, level => beats(board.better, level, above.score))
         prove splits_at(levels, at + 1, level => beats(board.better, level, mark.score))
       }
@@ -96,7 +173,7 @@ proof fn ranks_follow_order<Member: Key + Copy + Owned, Score: Ordered + Copy + 
   other: Mark<Score>,
 ) {
   require any entry in board.entries() { identical(entry.mark, mark) }
-  require other.score == other.score
+  require draws(other.score, other.score)
   claim if board.is_ahead(mark, other) {
     board.true_rank(mark) < board.true_rank(other)
   } else {
@@ -141,17 +218,28 @@ proof fn counts_compare<T: Exact>(items: [T], first: fn(T) -> Bool, second: fn(T
   if items.size > 0 { counts_compare(items[..items.size - 1], first, second) }
 }
 
-// A score that nobody held gets a level of its own.
-proof fn levels_after_arrival<Score: Ordered>(
+// A score that nobody held gets a level of its own, and any other shares its holders'.
+proof fn levels_after_arrival<Member, Score: Ordered>(
   better: Better,
   levels: [Score],
-  at: Int,
-  score: Score,
+  entries: [Entry<Member, Score>],
+  position: Int,
+  entry: Entry<Member, Score>,
 ) {
-  require is_falling(better, levels) and score == score
-  require splits_at(levels, at, level => beats(better, level, score))
-  require every level in levels { level == level and level != score }
-  claim is_falling(better, levels[..at] + [score] + levels[at..])
+  require 0 <= position <= entries.size and are_levels_of(better, levels, entries)
+  require draws(entry.mark.score, entry.mark.score)
+
+  spec score = entry.mark.score
+  spec all = entries[..position] + [entry] + entries[position..]
+  claim if any other in entries { draws(other.mark.score, score) } {
+    are_levels_of(better, levels, all)
+  } else {
+    every at in 0..=levels.size {
+      if splits_at(levels, at, level => beats(better, level, score)) {
+        are_levels_of(better, levels[..at] + [score] + levels[at..], all)
+      }
+    }
+  }
 }
 
 // An entry's level stays if someone else holds that score, and otherwise goes with it.
@@ -165,13 +253,114 @@ proof fn levels_after_removal<Member, Score: Ordered>(
 
   spec score = entries[position].mark.score
   spec rest = entries.without(position)
-  claim if any entry in rest { entry.mark.score == score } {
+  claim if any entry in rest { draws(entry.mark.score, score) } {
     are_levels_of(better, levels, rest)
   } else {
     every at, level in levels {
-      if level == score { are_levels_of(better, levels.without(at), rest) }
+      if draws(level, score) { are_levels_of(better, levels.without(at), rest) }
     }
   }
+
+  prove every i in 0..position { identical(entries[i], rest[i]) }
+  prove every i in position + 1..entries.size { identical(entries[i], rest[i - 1]) }
+  if not rest.any(entry => draws(entry.mark.score, score)) {
+    prove every at, level in levels {
+      if draws(level, score) { are_levels_of(better, levels.without(at), rest) }
+    } by {
+      level_goes_with_entry(better, levels, entries, at, position)
+    }
+  }
+}
+
+proof fn level_goes_with_entry<Member, Score: Ordered>(
+  better: Better,
+  levels: [Score],
+  entries: [Entry<Member, Score>],
+  at: Int,
+  position: Int,
+) {
+  require 0 <= at < levels.size and 0 <= position < entries.size
+  require are_levels_of(better, levels, entries) and draws(levels[at], entries[position].mark.score)
+  require every entry in entries.without(position) {
+    not draws(entry.mark.score, entries[position].mark.score)
+  }
+
+  claim are_levels_of(better, levels.without(at), entries.without(position))
+
+  (others, rest) = (levels.without(at), entries.without(position))
+  prove is_falling(better, others)
+  prove every i in 0..position { identical(entries[i], rest[i]) }
+  prove every i in position + 1..entries.size { identical(entries[i], rest[i - 1]) }
+  prove every i in 0..at { identical(levels[i], others[i]) }
+  prove every i in at + 1..levels.size { identical(levels[i], others[i - 1]) }
+  prove every level in others { not draws(entries[position].mark.score, level) }
+  prove every level in others {
+    any entry in rest { draws(entry.mark.score, level) }
+  }
+
+  prove every entry in rest { not draws(entry.mark.score, levels[at]) }
+}
+
+// A member has just one entry, so taking that out and its mark too leaves the two in agreement.
+proof fn entry_goes_with_mark<Member: Key, Score: Ordered>(
+  better: Better,
+  entries: [Entry<Member, Score>],
+  marks: Map<Member, Mark<Score>>,
+  position: Int,
+  marks_left: Map<Member, Mark<Score>>,
+) {
+  require 0 <= position < entries.size
+  require is_best_first(better, entries) and lists_exactly(entries, marks)
+  require not marks_left.has(entries[position].member)
+  require every other: Member {
+    other == entries[position].member or identical(marks_left.get(other), marks.get(other))
+  }
+
+  claim lists_exactly(entries.without(position), marks_left)
+
+  rest = entries.without(position)
+  prove every i, entry in entries { i == position or entry.member != entries[position].member }
+  prove every i in 0..position { identical(entries[i], rest[i]) }
+  prove every i in position + 1..entries.size { identical(entries[i], rest[i - 1]) }
+  prove every member, _ in marks_left { marks.has(member) }
+}
+
+proof fn row_goes_with_entry<Member: Key + Copy + Owned, Score: Ordered + Copy + Owned>(
+  board: Standings<Member, Score>,
+  position: Int,
+) {
+  require 0 <= position < board.size()
+
+  spec member = board.entries()[position].member
+  claim identical(
+    without_member(board.listing(), member),
+    board.entries().without(position).map(entry => (entry.member, entry.mark.score)),
+  )
+
+  prove every i, row in board.listing() { (row.0 == member) == (i == position) }
+  prove board.listing().find_where(((who, _)) => who == member) == position
+}
+
+proof fn entry_comes_with_mark<Member: Key, Score>(
+  entries: [Entry<Member, Score>],
+  marks: Map<Member, Mark<Score>>,
+  position: Int,
+  entry: Entry<Member, Score>,
+  all_marks: Map<Member, Mark<Score>>,
+) {
+  require 0 <= position <= entries.size and lists_exactly(entries, marks)
+  require not marks.has(entry.member) and identical(all_marks.get(entry.member), some(entry.mark))
+  require every other: Member {
+    other == entry.member or identical(all_marks.get(other), marks.get(other))
+  }
+
+  spec all = entries[..position] + [entry] + entries[position..]
+  claim lists_exactly(all, all_marks)
+
+  prove all[position].member == entry.member
+  prove every i in 0..position { identical(entries[i], all[i]) }
+  prove every i in position..entries.size { identical(entries[i], all[i + 1]) }
+  prove every member, _ in all_marks { member == entry.member or marks.has(member) }
 }
 
 proof fn first_rank_is_one<Member: Key + Copy + Owned, Score: Ordered + Copy + Owned>(
@@ -211,6 +400,9 @@ proof fn ranks_agree_at<Member: Key + Copy + Owned, Score: Ordered + Copy + Owne
   prove identical(board.listing()[position].1, twin.listing()[position].1)
 
   if position > 0 {
+    (above, own) = (board.entries()[position - 1].mark.score, board.entries()[position].mark.score)
+    identical_scores_draw(above, twin.entries()[position - 1].mark.score)
+    identical_scores_draw(own, twin.entries()[position].mark.score)
     ranks_agree_at(board, twin, position - 1)
     rank_follows_from_above(
       board,
