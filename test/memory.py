@@ -1,8 +1,8 @@
 #!/usr/bin/env python3
-"""Checks that a chart's memory follows the entries that count, and not how it came by them.
+"""Checks that memory follows the members or entries that are held, and not how they came to be.
 
-It runs each history in workload/histories.stet with few recordings and with many. Both leave the
-same number of entries, so they should leave the same memory.
+It runs each history in workload/ with few calls and with many. Both leave the same number of members
+and entries, so they should leave the same memory.
 """
 import json
 import subprocess
@@ -10,28 +10,42 @@ import sys
 
 FEW, MANY = 100, 2_000
 
-# This leaves room for the one crowd that's there at a time. Anything that's kept for each recording,
-# removal or rename would grow 20 times.
+# This leaves room for the one crowd that's there at a time. Anything that's kept for each update,
+# recording, removal or rename would grow 20 times.
 MAX_GROWTH = 2
 
+# Each is a file, and the cases to try in it.
+WORKLOADS = [
+    ("workload/histories.stet", "each(History.all), each(Ties.all)"),
+    ("workload/chart_histories.stet", "each(History.all)"),
+]
 
-def main():
-    line = f"run(each(History.all), each({FEW}, {MANY}))"
-    command = ["stet", "eval", "workload/histories.stet", "--cost", "--json", "--for", "2m", line]
+
+def count_failures(file, cases):
+    line = f"run({cases}, each({FEW}, {MANY}))"
+    command = ["stet", "eval", file, "--cost", "--json", "--for", "2m", line]
     [result] = json.loads(subprocess.run(command, stdout=subprocess.PIPE).stdout)["lines"]
     if not (result["cases"] and result["is_complete"]):
         sys.exit(f"not every case ran: {result['message']}")
 
     peaks = {}
     for case in result["cases"]:
-        history, recordings = case["choices"]
+        *setup, calls = case["choices"]
+        history = " ".join(setup)
         if case["ending"] != "finished":
             sys.exit(f"{history} didn't finish")
-        peaks.setdefault(history, {})[int(recordings)] = case["peak_bytes"]
+        peaks.setdefault(history, {})[int(calls)] = case["peak_bytes"]
 
     for history, peak in peaks.items():
-        print(f"{history}: {peak[FEW]} bytes after {FEW} recordings, and {peak[MANY]} after {MANY}")
-    sys.exit(any(peak[MANY] > MAX_GROWTH * peak[FEW] for peak in peaks.values()))
+        print(f"{history}: {peak[FEW]} bytes after {FEW} calls, and {peak[MANY]} after {MANY}")
+    failures = sum(peak[MANY] > MAX_GROWTH * peak[FEW] for peak in peaks.values())
+    print(f"{file}: {failures} of {len(peaks)} histories kept too much")
+    return failures
+
+
+def main():
+    failures = sum(count_failures(*workload) for workload in WORKLOADS)
+    sys.exit(1 if failures else 0)
 
 
 main()

@@ -1,33 +1,63 @@
-// The histories whose memory test/memory.py measures. Each leaves a chart with few entries.
-import standings/chart { Chart }
+// The histories of standings whose memory test/memory.py measures. Each leaves few members.
+import standings { Standings, Ties }
 
-pub type History = one_time | rolling | removing | renaming | crowd_ages | crowd_is_removed
+// A crowd comes and goes in different ways, or else newcomers pass through one at a time.
+pub type History =
+  | worst_leave
+  | best_leave
+  | tie_leaves
+  | everyone_leaves
+  | busy_crowd_leaves
+  | crowd_returns
+  | updating
+  | removing
+  | renaming
 
 const few = 10
 
-// Only the peak of memory can be measured. With this many charts kept, that's mostly what they're
+// Only the peak of memory can be measured. With this many boards kept, that's mostly what they're
 // left holding, and not the crowd that one of them has for a moment.
-const charts = 200
+const boards = 200
 
-fn after(history: History, recordings: Int) -> Chart<Int> {
-  var chart = Chart<Int>.new(period: few, now: 0)
-  for member in 0..few { chart.record(member, 1, 0) }
-  for n in 0..recordings {
-    if history == :rolling { chart.move_to(n) }
-    if history == :renaming { chart.rename(few + n - 1, few + n) }
-    chart.record(if history == :one_time { 0 } else { few + n }, 1, chart.now - 1)
-    if history == :removing { chart.remove(few + n) }
+fn after(history: History, ties: Ties, calls: Int) -> Standings<Int, Int> {
+  var board = Standings<Int, Int>.new(:latest, ties)
+  for member in 0..few { board.submit(member, 0) }
+  match history {
+    :worst_leave => host_crowd(edit board, calls, member => -member)
+    :best_leave => host_crowd(edit board, calls, member => member)
+    :tie_leaves => host_crowd(edit board, calls, _ => 0)
+    :everyone_leaves => {
+      host_crowd(edit board, calls, member => member)
+      for member in 0..few { board.remove(member) }
+    }
+    :busy_crowd_leaves => {
+      for member in few..calls { board.submit(member, member) }
+      for member in few..calls {
+        _ = board.submit_and_report(member, member + 1)
+        board.rename(member, -member)
+        board.remove(-member)
+      }
+    }
+    :crowd_returns => for crowd in [calls, few, calls / 2] {
+      host_crowd(edit board, crowd, member => member)
+    }
+    :updating => for n in 0..calls { board.submit(n % few, n) }
+    :removing => for n in 0..calls {
+      board.submit(few + n, n)
+      board.remove(n)
+    }
+    :renaming => for n in 0..calls { board.rename(n, few + n) }
   }
 
-  if history == :crowd_ages { chart.move_to(few - 1) }
-  if history == :crowd_is_removed {
-    for n in 0..recordings { chart.remove(few + n) }
-  }
-
-  chart
+  board
 }
 
-// Returns how many members the charts are left with.
-pub fn run(history: History, recordings: Int) -> Int {
-  List.filled_by(charts, _ => after(history, recordings)).sum(chart => chart.size())
+fn host_crowd(edit board: Standings<Int, Int>, crowd: Int, score_of: fn(Int) -> Int) {
+  for member in few..few + crowd { board.submit(member, score_of(member)) }
+  for member in few..few + crowd { board.remove(member) }
+}
+
+// Returns how many members the boards are left with.
+pub fn run(history: History, ties: Ties, calls: Int) -> Int {
+  List.filled_by(boards, _ => after(history, ties, calls)).sum(board => board.size())
 }
