@@ -106,14 +106,14 @@ fn main() {
 - To save a chart, keep its `period`, `now`, `ties`, `better` and `entries()`. Record those entries in order into a new chart that's made with the rest.
 
 ## Speed
-A call takes logarithmic time, plus time for each row or member that it returns. That's on average for adding or renaming a member, since a hash table has to grow now and then. With a million Int members and scores, we measured about 2 µs for a rank or a rename, 4 to 7 µs for an update, and a peak of 200 MB for their part of the benchmark, test/million.stet. A report can name nearly everyone, so load large standings with `submit`.
+A call takes logarithmic time, plus time for each row or member that it returns. That's on average for adding, renaming or removing a member, since a hash table has to grow or shrink now and then. Memory follows the members that there are now, with no call from you. With a million Int members and scores, we measured about 2 µs for a rank or a rename, 4 to 7 µs for an update, and a peak of 200 MB for their part of the benchmark, test/million.stet. A report can name nearly everyone, so load large standings with `submit`.
 
 A call on a chart takes logarithmic time, and at most that again for each entry or member that it drops or returns, however many ticks pass. A rename takes no longer for a member with many entries. A chart's memory follows the entries that count. To keep it so, its hash tables shrink now and then too, so the time to drop a member is also an average. With a million members of one entry each, we measured about 3 µs for a recording or a rename, 8 s for a move that drops them all, and a peak of 420 MB.
 
 ## What's proved
 Of standings:
 - Each member is listed exactly once, best first. Equal scores are in the order they were reached.
-- A score counts exactly when the chosen rule says so. One that counts puts the member right below everyone else whose score is at least as good. Submitting or removing changes nobody else's score, and leaves the others in the same order. A score that's refused or doesn't count changes nothing.
+- A score counts exactly when the chosen rule says so. One that counts puts the member right below everyone else whose score is at least as good. Submitting or removing changes nobody else's score, and leaves the others in the same order, even when a removal gives memory back. A score that's refused or doesn't count changes nothing.
 - With gaps, a rank is one more than the number of members with better scores. Without gaps, it's one more than the number of different better scores. Under first-come, it's the member's place in the listing. One member has a better rank than another exactly when its score is better, or under first-come when it got to the same score first.
 - A report names exactly the members that were passed or fallen behind, each once and in the listing's order.
 - A top list with ties never cuts a tied group apart, and only a tie makes it longer than was asked for.
@@ -139,7 +139,7 @@ Your release may repeat the package's proofs for your own types, if your program
 
 ## What's only tested
 - That each call's work grows as Speed says. test/growth.py counts it on 500 and on 32,000 members or entries, with and without a huge tie, and test/million.stet has loose limits on the real time.
-- That a chart's memory follows its entries (test/memory.py).
+- That standings' memory follows their members, and a chart's its entries (test/memory.py and test/finalists.sh).
 - That rebuilt standings and restored charts also give the old ones' reports, and their answers to the other queries.
 - That after a rename, the reports and the other queries are also what they would have been, but for the name.
 - A chart's queries other than `score` and `entries`, and the report of a recording. The chart gets those from proved standings of its totals, but handing them on is only tested.

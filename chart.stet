@@ -57,7 +57,7 @@ pub type Chart<Member: Key + Copy + Owned> {
   ledgers: Ledgers<Member>,
   // Any Int can be compared, so these never fail with Incomparable.
   totals: Standings<Member, Int>,
-  // The most members that a removal has found since the hash tables were last shrunk.
+  // The most members that a removal has found since the ledgers' hash table was last shrunk.
   peak_size: Size = 0,
 }
   claim @totals.keep == :latest and @totals.ties == @ties and @totals.better == @better
@@ -270,7 +270,6 @@ pub fn Chart.remove(edit self, member: Member) -> ignorable Int? {
   // A hash table doesn't shrink by itself. The removals that got it this empty share the cost.
   if @size() < @peak_size / 4 {
     @ledgers.shrink_to_fit()
-    @totals.shrink_to_fit()
     @peak_size = @size()
   }
 

@@ -125,7 +125,6 @@ pub fn Ledgers.shrink_to_fit(edit self) {
   claim every member: Member { identical(@lines(member), (old self).lines(member)) }
 
   @by_member.shrink_to_fit()
-  @oldest.shrink_to_fit()
 }
 
 // The claims here and in a chart are written in these terms, which are never compiled.

@@ -68,6 +68,8 @@ pub type Standings<Member: Key + Copy + Owned, Score: Ordered + Copy + Owned> {
   // The different scores that are held, best first. Only ranking without gaps fills it.
   levels: Sequence<Score>,
   next_arrival: Int,
+  // The most members that a removal has found since the hash table was last shrunk.
+  peak_size: Size = 0,
 }
   claim is_best_first(@better, @order.items())
   claim lists_exactly(@order.items(), @marks)
@@ -249,7 +251,7 @@ pub fn Standings.submit(edit self, member: Member, score: Score) -> ignorable Bo
     }
 
     if not counts { return false }
-    @remove(member)
+    @take_out(member)
   }
 
   @add(member, score)
@@ -310,28 +312,16 @@ pub fn Standings.remove(edit self, member: Member) -> ignorable Score? {
   claim identical(@listing(), without_member((old self).listing(), member))
   claim @next_arrival == old @next_arrival
 
-  mark = try @marks.swap_remove(member)
-  position = @better.position_for(mark, @order)
+  @peak_size = max(@peak_size, @size())
+  score = @take_out(member)
 
-  // The proof passes without the `prove` steps here and below, but only after a long search.
-  prove position < @order.size and identical(@order.items()[position], Entry { member, mark })
-  proof if @ties == :shared_without_gaps {
-    levels_after_removal(@better, @levels.items(), @order.items(), position)
+  // A hash table doesn't shrink by itself. The removals that got it this empty share the cost.
+  if @size() < @peak_size / 4 {
+    @marks.shrink_to_fit()
+    @peak_size = @size()
   }
 
-  proof row_goes_with_entry(old self, position)
-  proof entry_goes_with_mark(@better, @order.items(), old @marks, position, @marks)
-  _ = @order.remove(position)
-  prove lists_exactly(@order.items(), @marks)
-  if @ties == :shared_without_gaps and not is_held_beside(@order, position, mark.score) {
-    proof held_beside_or_nowhere(@better, @order.items(), position, mark)
-    level = @better.level_for(mark.score, @levels)
-    prove level < @levels.size and draws(@levels.items()[level], mark.score)
-    prove are_levels_of(@better, @levels.items().without(level), @order.items())
-    _ = @levels.remove(level)
-  }
-
-  mark.score
+  score
 }
 
 // Gives a member a new name. It keeps its score and its place. Returns whether it was renamed,
@@ -400,12 +390,35 @@ internal fn Standings.in_listed_order(self, members: [Member]) -> List<Member> {
   positions.map(position => @order.at(position).member)
 }
 
-// Frees the room that's kept for members who have gone. It takes time for each one that's left.
-internal fn Standings.shrink_to_fit(edit self) {
-  claim @is_like(old self)
-  claim every member: Member { identical(@marks.get(member), (old @marks).get(member)) }
+// This keeps the member's room in the hash table, so an update never waits for that to shrink.
+fn Standings.take_out(edit self, member: Member) -> ignorable Score? {
+  claim identical(result, (old self).score(member))
+  claim not @has(member) and @differs_only_in(member, old self)
+  claim identical(@listing(), without_member((old self).listing(), member))
+  claim @next_arrival == old @next_arrival
 
-  @marks.shrink_to_fit()
+  mark = try @marks.swap_remove(member)
+  position = @better.position_for(mark, @order)
+
+  // The proof passes without the `prove` steps here and below, but only after a long search.
+  prove position < @order.size and identical(@order.items()[position], Entry { member, mark })
+  proof if @ties == :shared_without_gaps {
+    levels_after_removal(@better, @levels.items(), @order.items(), position)
+  }
+
+  proof row_goes_with_entry(old self, position)
+  proof entry_goes_with_mark(@better, @order.items(), old @marks, position, @marks)
+  _ = @order.remove(position)
+  prove lists_exactly(@order.items(), @marks)
+  if @ties == :shared_without_gaps and not is_held_beside(@order, position, mark.score) {
+    proof held_beside_or_nowhere(@better, @order.items(), position, mark)
+    level = @better.level_for(mark.score, @levels)
+    prove level < @levels.size and draws(@levels.items()[level], mark.score)
+    prove are_levels_of(@better, @levels.items().without(level), @order.items())
+    _ = @levels.remove(level)
+  }
+
+  mark.score
 }
 
 fn Standings.add(edit self, member: Member, score: Score) {

@@ -38,6 +38,18 @@ test "a removed member starts afresh" {
   expect board.score("ann") == 10
 }
 
+test "a tie outlasts a cut that gives memory back" {
+  var board = Standings<Int, Int>.new(:latest, :first_come)
+  for member in 0..20_000 { board.submit(member, 7) }
+  for member in 0..20_000 {
+    if member % 2_000 != 0 { board.remove(member) }
+  }
+
+  board.submit(1, 7)
+  expect board.size() == 11 and board.rank(1) == 11
+  for place in 0..10 { expect board.rank(place * 2_000) == place + 1 }
+}
+
 test "NaN is refused, and changes nothing" {
   var board = Standings<Text, F64>.new(each(Keep.all))
   board.submit("ann", 1.5)

@@ -197,3 +197,24 @@ test "a long contest that's rebuilt now and then agrees with the model, under ev
     expect board.all() == model.rows()
   }
 }
+
+// Standings give memory back as they empty, which the histories above seldom get to.
+test "a contest that's emptied and filled again agrees with the model, under every rule" {
+  (keep, ties, better) = (each(Keep.all), each(Ties.all), each(Better.all))
+  var board = Standings<Int, Int>.new(keep, ties, better), model = Model { keep, ties, better }
+  var rng = random.new(1), members = List.filled_by(40, member => member)
+  for finalists in [2, 0, 7] {
+    for member in members {
+      score = rng.below(5)
+      expect board.submit(member, score) == model.submit(member, score)
+    }
+
+    rng.shuffle(edit members)
+    for member in members[finalists..] {
+      expect board.remove(member) == model.remove(member)
+      rows = model.rows()
+      expect board.all() == rows
+      expect rows.all(row => board.rank(row.member) == row.rank)
+    }
+  }
+}

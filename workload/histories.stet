@@ -29,6 +29,7 @@ fn after(history: History, ties: Ties, calls: Int) -> Standings<Int, Int> {
     :everyone_leaves => {
       host_crowd(edit board, calls, member => member)
       for member in 0..few { board.remove(member) }
+      for member in 0..few { board.submit(member, 0) }
     }
     :busy_crowd_leaves => {
       for member in few..calls { board.submit(member, member) }

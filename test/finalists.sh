@@ -1,5 +1,18 @@
-// Checks the real memory of a program that keeps many boards, each cut down to its finalists.
-import standings { Standings }
+#!/bin/sh
+# Releases a program that keeps many boards, each cut down to its finalists, and checks its real
+# memory. This isn't a .stet script, since one of those is told that stet's own peak is its peak.
+set -eu
+
+package=$PWD
+scratch=$(mktemp -d)
+trap 'rm -rf "$scratch"' EXIT
+cd "$scratch"
+stet new app tool empty > /dev/null
+cd app
+stet add "$package" acme/standings
+
+cat > src/main.stet << 'END'
+import acme/standings { Standings }
 import unix
 
 const entrants = 20_000
@@ -21,3 +34,7 @@ fn main() {
   Console.print("{boards.size} boards peaked at {peak.with_commas()} bytes")
   if peak >= max_peak_bytes { panic("the boards keep the memory of members who have gone") }
 }
+END
+
+stet release < /dev/null
+out/main
