@@ -18,10 +18,11 @@ MAX_GROWTH = 3
 MAX_GROWTH_PER_ROW = 1.2
 
 # Each is a file, the rules to try it under, and its limit for a row. A chart may take logarithmic
-# work for each entry or member that it drops or returns.
+# work for each entry or member that it drops or returns, and so may each call in a run of them.
 WORKLOADS = [
     ("workload/calls.stet", "each(Ties.all), each(Better.all)", MAX_GROWTH_PER_ROW),
     ("workload/chart_calls.stet", "each(Ties.all)", MAX_GROWTH),
+    ("workload/removals.stet", "each(Ties.all)", MAX_GROWTH),
 ]
 
 
