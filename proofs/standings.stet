@@ -81,6 +81,12 @@ proof fn no_score_is_off_the_scale<Score: Ordered>(better: Better, a: Score, b: 
   }
 }
 
+// A chart's proofs compare its totals as plain numbers.
+proof fn whole_numbers_draw_if_equal(a: Int, b: Int) {
+  about draws(a, b)
+  claim draws(a, b) == (a == b)
+}
+
 proof fn at_most_is_not_greater<Score: Ordered>(better: Better, low: Score, high: Score) {
   require draws(low, low) and draws(high, high)
   claim (low <= high) == not (high < low)
