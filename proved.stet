@@ -46,6 +46,7 @@ fn apply<Member: Key + Copy + Owned, Score: Ordered + Copy + Owned>(
 
 // Standings that are rebuilt from `all()` list the same rows as the old ones, and still do after
 // both have been given any further changes.
+// allow(not-assumed): no user can call this, and it rests on `like_standings_list_alike`.
 fn rebuilding_loses_nothing<Member: Key + Copy + Owned, Score: Ordered + Copy + Owned>(
   edit board: Standings<Member, Score>,
   changes: [Change<Member, Score>],
@@ -331,6 +332,7 @@ spec fn agrees_with_logs<Member: Key + Copy + Owned>(
 }
 
 // Moving now by way of any stops leaves the same chart as one jump to the last of them.
+// allow(not-assumed): no user can call this, and it rests on `like_standings_list_alike`.
 fn steps_match_a_jump<Member: Key + Copy + Owned>(
   edit chart: Chart<Member>,
   stops: [Int],
@@ -359,6 +361,7 @@ fn steps_match_a_jump<Member: Key + Copy + Owned>(
 
 // A chart that's restored from `entries()` has the old one's listing and entries, and still does
 // after both have been given any further calls. It accepts and refuses the same ones.
+// allow(not-assumed): no user can call this, and it rests on `like_standings_list_alike`.
 fn restoring_loses_nothing<Member: Key + Copy + Owned>(
   edit chart: Chart<Member>,
   calls: [Call<Member>],

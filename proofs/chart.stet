@@ -191,6 +191,7 @@ internal proof fn like_charts_age_alike<Member: Key + Copy + Owned>(
   same_order_is_alike(aged.totals, aged_twin.totals)
 }
 
+// allow(not-assumed): only the laws in proved.stet rest on this, and no user can import those.
 internal proof fn like_charts_list_alike<Member: Key + Copy + Owned>(
   chart: Chart<Member>,
   twin: Chart<Member>,

@@ -441,6 +441,8 @@ proof fn same_scores_rank_alike<Member: Key + Copy + Owned, Score: Ordered + Cop
   }
 }
 
+// For an unknown type of score, the prover can't show that both calls of `all` return.
+// allow(not-assumed): only the laws in proved.stet rest on this, and no user can import those.
 internal proof fn like_standings_list_alike<Member: Key + Copy + Owned, Score: Ordered + Copy + Owned>(
   board: Standings<Member, Score>,
   twin: Standings<Member, Score>,
