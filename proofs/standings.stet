@@ -47,6 +47,7 @@ proof fn beating_is_one_way<Score: Ordered>(better: Better, a: Score, b: Score) 
 
   claim if draws(a, a) and draws(b, b) { beats(better, a, b) or beats(better, b, a) or draws(a, b) }
 
+  // The types in proved.stet do without these, but a user's may not.
   less_is_one_way(a, b)
   less_is_one_way(b, a)
   less_or_equal_or_greater(a, b)
@@ -267,8 +268,6 @@ proof fn levels_after_removal<Member, Score: Ordered>(
     }
   }
 
-  prove every i in 0..position { identical(entries[i], rest[i]) }
-  prove every i in position + 1..entries.size { identical(entries[i], rest[i - 1]) }
   if not rest.any(entry => draws(entry.mark.score, score)) {
     prove every at, level in levels {
       if draws(level, score) { are_levels_of(better, levels.without(at), rest) }
@@ -293,18 +292,8 @@ proof fn level_goes_with_entry<Member, Score: Ordered>(
 
   claim are_levels_of(better, levels.without(at), entries.without(position))
 
-  (others, rest) = (levels.without(at), entries.without(position))
-  prove is_falling(better, others)
-  prove every i in 0..position { identical(entries[i], rest[i]) }
-  prove every i in position + 1..entries.size { identical(entries[i], rest[i - 1]) }
-  prove every i in 0..at { identical(levels[i], others[i]) }
-  prove every i in at + 1..levels.size { identical(levels[i], others[i - 1]) }
-  prove every level in others { not draws(entries[position].mark.score, level) }
-  prove every level in others {
-    any entry in rest { draws(entry.mark.score, level) }
-  }
-
-  prove every entry in rest { not draws(entry.mark.score, levels[at]) }
+  // No two levels draw, so none of the others was this entry's.
+  prove every level in levels.without(at) { not draws(entries[position].mark.score, level) }
 }
 
 // A member has just one entry, so taking that out and its mark too leaves the two in agreement.
@@ -323,12 +312,6 @@ proof fn entry_goes_with_mark<Member: Key, Score: Ordered>(
   }
 
   claim lists_exactly(entries.without(position), marks_left)
-
-  rest = entries.without(position)
-  prove every i, entry in entries { i == position or entry.member != entries[position].member }
-  prove every i in 0..position { identical(entries[i], rest[i]) }
-  prove every i in position + 1..entries.size { identical(entries[i], rest[i - 1]) }
-  prove every member, _ in marks_left { marks.has(member) }
 }
 
 proof fn row_goes_with_entry<Member: Key + Copy + Owned, Score: Ordered + Copy + Owned>(
@@ -342,9 +325,6 @@ proof fn row_goes_with_entry<Member: Key + Copy + Owned, Score: Ordered + Copy +
     without_member(board.listing(), member),
     board.entries().without(position).map(entry => (entry.member, entry.mark.score)),
   )
-
-  prove every i, row in board.listing() { (row.0 == member) == (i == position) }
-  prove board.listing().find_where(((who, _)) => who == member) == position
 }
 
 proof fn entry_comes_with_mark<Member: Key, Score>(
@@ -362,11 +342,6 @@ proof fn entry_comes_with_mark<Member: Key, Score>(
 
   spec all = entries[..position] + [entry] + entries[position..]
   claim lists_exactly(all, all_marks)
-
-  prove all[position].member == entry.member
-  prove every i in 0..position { identical(entries[i], all[i]) }
-  prove every i in position..entries.size { identical(entries[i], all[i + 1]) }
-  prove every member, _ in all_marks { member == entry.member or marks.has(member) }
 }
 
 proof fn first_rank_is_one<Member: Key + Copy + Owned, Score: Ordered + Copy + Owned>(
