@@ -84,6 +84,8 @@ proof fn no_score_is_off_the_scale<Score: Ordered>(better: Better, a: Score, b: 
 
 // A chart's proofs compare its totals as plain numbers.
 proof fn whole_numbers_draw_if_equal(a: Int, b: Int) {
+  require Int.min_value() <= a <= Int.max_value() and Int.min_value() <= b <= Int.max_value()
+
   about draws(a, b)
   claim draws(a, b) == (a == b)
 }
