@@ -15,3 +15,31 @@ if grep -q -e 'warning: not-assumed' -e 'will have to prove' "$scratch/log"; the
   echo "programs that trust the package would have to repeat its proofs" >&2
   exit 1
 fi
+
+cd "$scratch"
+stet new app tool empty > /dev/null
+cd app
+echo "source acme $scratch/host" >> package.stet
+stet add acme/standings 1.0.0
+sed 's|^package acme/standings .*|& trusted|' package.stet > trusting
+mv trusting package.stet
+
+# The proofs can't be repeated for this type of score, so this only releases if they're assumed.
+cat > src/main.stet << 'END'
+import acme/standings { Standings }
+
+fn larger(a: Int, b: Int) -> Int {
+  claim result >= a
+
+  max(a, b)
+}
+
+fn main() {
+  var board = Standings<Text, [[[F64; 2]; 2]; 2]>.new(:best)
+  board.submit("Ann", [[[1.0; 2]; 2]; 2])
+  Console.print("{larger(0, board.size())}")
+}
+END
+
+stet release < /dev/null
+[ "$(out/main)" = 1 ]
