@@ -1,5 +1,8 @@
 # Notes
 
+## Open questions
+- **Should a version be published while trusting it can stop a release?** Publishing no longer warns, so a program that marks the package `trusted` now assumes its claims. That spares it the proofs if its own claims are about something else. But if one rests on the package's, and it submits or removes, Stet refuses the release, and says that this may be a gap in Stet. While publishing warned, such a program repeated the proofs instead. It still can, by leaving out `trusted`, as README.md says.
+
 ## Rules that must always hold
 1. I'm listed once, with the score that counts: my latest or my best, as was chosen, or my total in a chart. Nobody else's update changes it.
 2. Nobody with a worse score is listed above me, and among equal scores whoever got there first is listed first.

@@ -135,7 +135,17 @@ Of a chart:
 
 Standings are proved for Text members with Int, F64, `[F64; 3]` or `List<List<[F32; 2]>>` scores, and for Int members with Text, `(Int, Int)`, `[Int; 3]` or `List<F64>` scores (proved.stet). A chart is proved for Text and Int members. The bound on depth is proved for a tree of Ints, and a tree's shape doesn't depend on its items. Other types run the same code, but aren't proved here.
 
-Your release may repeat the package's proofs for your own types, if your program has any claim, or says `must only panic explicitly` and needs the package's claims to show that.
+## Releasing your program
+Your release may repeat the package's proofs for your own types. That works for nearly every score that we tried, including `[F64; 3]`, `[F32; 3]`, `[[F64; 2]; 2]`, `List<[F64; 2]>` and `List<List<F64>>`.
+
+**It can fail for a score with a fixed-size array inside another,** other than `[[F64; 2]; 2]` itself, and even with a record between the two. It does for `[[F64; 2]; 3]`, `[[F64; 3]; 3]`, `[[[F64; 2]; 2]; 2]`, `List<[[F64; 2]; 2]>` and `[[[Int; 3]; 3]; 3]`. That stops three kinds of program:
+- one with a claim about a function that uses standings
+- one with any other claim, even if it has nothing to do with them
+- one that says `must only panic explicitly`, and has an index or another guard that rests on the package's claims, such as that `top(3)` has at most three rows.
+
+The way round it is a flat array, such as `[F64; 9]`, or a list for the outer array, such as `List<[F64; 3]>`. Either ranks in the same order.
+
+A published version's claims are proved for every importer, so a program that marks it `trusted` in package.stet doesn't repeat them for a claim about something else. **But don't trust it if a claim or a guard of yours rests on the package's claims.** Once such a program submits or removes, Stet refuses its release, with any type of score, and says that this may be a gap in Stet. It releases without `trusted`.
 
 ## What's only tested
 - That each call's work grows as Speed says. test/growth.py counts it on 500 and on 32,000 members or entries, with and without a huge tie, and test/million.stet has loose limits on the real time.
@@ -143,6 +153,7 @@ Your release may repeat the package's proofs for your own types, if your program
 - That rebuilt standings and restored charts also give the old ones' reports, and their answers to the other queries.
 - That after a rename, the reports and the other queries are also what they would have been, but for the name.
 - A chart's queries other than `score` and `entries`, and the report of a recording. The chart gets those from proved standings of its totals, but handing them on is only tested.
+- That a published version gives no warning about its claims (slow/publish.sh).
 - That a program which adds the package releases and runs, with the examples above, with Decimal, record, Duration, list, tuple and Text scores, with a chart of records, and when it has a claim that relies on the package (test/users.sh). slow/scores.sh does the same for scores with floats in arrays and nested lists.
 
 Every call on standings is also compared with a slow model on generated histories (tests/model.tests), and so are a chart's changes, reports, ranks, listing and entries (tests/chart_model.tests).
