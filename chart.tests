@@ -1,3 +1,5 @@
+import ./helpers { listed }
+
 const largest = Int.max_value()
 const smallest = Int.min_value()
 
@@ -6,10 +8,6 @@ fn Chart.given(self, recordings: [(Member, Int, Int)]) -> Chart<Member> {
   var chart = copy self
   for (member, amount, time) in recordings { expect chart.record(member, amount, time) }
   chart
-}
-
-fn listed(rows: [Standing<Text, Int>]) -> Text {
-  rows.map(row => "{row.rank} {row.member} {row.score}").join(", ")
 }
 
 fn told(shifts: [Shift<Text>]) -> List<Text> {

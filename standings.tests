@@ -1,3 +1,5 @@
+import ./helpers { listed }
+
 const nan = 0.0 / 0.0
 
 // Bo got to 7 before Cy did.
@@ -5,10 +7,6 @@ fn contest(ties: Ties = :shared_with_gaps) -> Standings<Text, Int> {
   var board = Standings<Text, Int>.new(:latest, ties)
   for (name, score) in [("di", 5), ("bo", 7), ("ann", 9), ("cy", 7)] { board.submit(name, score) }
   board
-}
-
-fn listed(rows: [Standing<Text, Int>]) -> Text {
-  rows.map(row => "{row.rank} {row.member}").join(", ")
 }
 
 fn ranks(board: Standings<Text, Int>) -> List<Int> {
@@ -108,15 +106,15 @@ test "the two zeros tie, and the infinities are at the ends" {
   expect board.rank(0) == 2
 }
 
-expect listed(contest().all()) == "1 ann, 2 bo, 2 cy, 4 di"
-expect listed(contest().top(2)) == "1 ann, 2 bo"
-expect listed(contest().top_with_ties(2)) == "1 ann, 2 bo, 2 cy"
-expect listed(contest(:first_come).top_with_ties(2)) == "1 ann, 2 bo, 3 cy"
+expect listed(contest().all()) == "1 ann 9, 2 bo 7, 2 cy 7, 4 di 5"
+expect listed(contest().top(2)) == "1 ann 9, 2 bo 7"
+expect listed(contest().top_with_ties(2)) == "1 ann 9, 2 bo 7, 2 cy 7"
+expect listed(contest(:first_come).top_with_ties(2)) == "1 ann 9, 2 bo 7, 3 cy 7"
 expect contest().top_with_ties(0).is_empty()
 
 test "a page that starts inside a tied group has that group's rank" {
-  expect listed(contest(:shared_with_gaps).page(2, 5)) == "2 cy, 4 di"
-  expect listed(contest(:shared_without_gaps).page(2, 5)) == "2 cy, 3 di"
+  expect listed(contest(:shared_with_gaps).page(2, 5)) == "2 cy 7, 4 di 5"
+  expect listed(contest(:shared_without_gaps).page(2, 5)) == "2 cy 7, 3 di 5"
 }
 
 test "submitting a listing in order rebuilds the standings, with ties in the same order" {
@@ -126,17 +124,17 @@ test "submitting a listing in order rebuilds the standings, with ties in the sam
   expect rebuilt.all() == board.all()
 }
 
-expect contest().around("cy", 1, 1).map(rows => listed(rows)) == "2 bo, 2 cy, 4 di"
-expect contest().around("ann", 2, 1).map(rows => listed(rows)) == "1 ann, 2 bo"
+expect contest().around("cy", 1, 1).map(rows => listed(rows)) == "2 bo 7, 2 cy 7, 4 di 5"
+expect contest().around("ann", 2, 1).map(rows => listed(rows)) == "1 ann 9, 2 bo 7"
 expect contest().around("nobody", 1, 1) is none
-expect listed(contest().between(5, 7)) == "2 bo, 2 cy, 4 di"
+expect listed(contest().between(5, 7)) == "2 bo 7, 2 cy 7, 4 di 5"
 expect contest().between(7, 5).is_empty()
 
 test "a count may be as large as any Int" {
   board = contest()
   huge = each(Size.largest(), Size.largest() + 1, Int.max_value())
   expect board.top(huge) == board.all() and board.top_with_ties(huge) == board.all()
-  expect listed(board.page(1, huge)) == "2 bo, 2 cy, 4 di"
+  expect listed(board.page(1, huge)) == "2 bo 7, 2 cy 7, 4 di 5"
   expect board.page(huge, huge).is_empty()
   expect board.around("cy", huge, huge) == board.all()
 }
@@ -194,18 +192,14 @@ fn Standings.given(self, scores: [(Member, Score)]) -> Standings<Member, Score> 
   board
 }
 
-fn scored(board: Standings<Text, Int>) -> Text {
-  board.all().map(row => "{row.rank} {row.member} {row.score}").join(", ")
-}
-
 test "a renamed member keeps its place in the middle of a tie" {
   var board = Standings<Text, Int>.new(:latest, :first_come)
     .given([("Ann", 7), ("Bo", 7), ("Cy", 7), ("Di", 9)])
   expect board.rename("Bo", "Zed")
-  expect scored(board) == "1 Di 9, 2 Ann 7, 3 Zed 7, 4 Cy 7"
+  expect listed(board.all()) == "1 Di 9, 2 Ann 7, 3 Zed 7, 4 Cy 7"
   expect board.rank("Bo") is none and board.size() == 4
   expect board.rename("Zed", "Bo")
-  expect scored(board) == "1 Di 9, 2 Ann 7, 3 Bo 7, 4 Cy 7"
+  expect listed(board.all()) == "1 Di 9, 2 Ann 7, 3 Bo 7, 4 Cy 7"
 }
 
 test "a renamed member's best lap still stands" {
@@ -215,7 +209,7 @@ test "a renamed member's best lap still stands" {
   expect not laps.submit("Eve", 55)
   expect laps.submit_and_report("Cy", 40)
     == Report { counted: true, old_rank: 2, rank: 1, passed: ["Eve", "Bo"], fell_behind: [] }
-  expect scored(laps) == "1 Cy 40, 2 Eve 50, 3 Bo 60"
+  expect listed(laps.all()) == "1 Cy 40, 2 Eve 50, 3 Bo 60"
 }
 
 test "whoever uses the old name next is a newcomer" {
@@ -223,13 +217,13 @@ test "whoever uses the old name next is a newcomer" {
   expect board.rename("Ann", "Eve")
   expect board.submit_and_report("Ann", 5)
     == Report { counted: true, old_rank: none, rank: 1, passed: ["Bo"], fell_behind: [] }
-  expect scored(board) == "1 Eve 5, 1 Ann 5, 3 Bo 3"
+  expect listed(board.all()) == "1 Eve 5, 1 Ann 5, 3 Bo 3"
 }
 
 test "renaming someone who isn't a member changes nothing, whatever the new name is" {
   var board = Standings<Text, Int>.new(:latest).given([("Ann", 5)])
   expect not board.rename("Bo", each("Cy", "Bo", "Ann"))
-  expect scored(board) == "1 Ann 5"
+  expect listed(board.all()) == "1 Ann 5"
 }
 
 test "renaming a member to its own name changes nothing" {
@@ -244,7 +238,7 @@ test "another member's name is refused until that member has gone" {
   expect board.all() == contest().all()
   board.remove("ann")
   expect board.rename("bo", "ann")
-  expect scored(board) == "1 ann 7, 1 cy 7, 3 di 5"
+  expect listed(board.all()) == "1 ann 7, 1 cy 7, 3 di 5"
 }
 
 test "a name is any value of the members' type, even none or an empty text" {
