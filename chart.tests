@@ -10,7 +10,7 @@ fn Chart.given(self, recordings: [(Member, Int, Int)]) -> Chart<Member> {
   chart
 }
 
-fn told(shifts: [Shift<Text>]) -> List<Text> {
+fn told<Member: Shown>(shifts: [Shift<Member>]) -> List<Text> {
   shifts.map(shift => {
     end = shift.after.map(place => "{place.rank} with {place.total}") else "out"
     "{shift.member} from {shift.before.rank} with {shift.before.total} to {end}"
@@ -205,3 +205,44 @@ test "another member's name is refused until that member has dropped out" {
   expect chart.rename("Ann", "Bo")
   expect recordings_in(chart) == [("Cy", 4, 3), ("Bo", 2, 3)]
 }
+
+test "the queries go by the totals that a move leaves" {
+  var chart = Chart<Text>.new(5, 4, :shared_without_gaps, :lower)
+    .given([("Ann", -3, 1), ("Bo", 2, 2), ("Cy", 2, 4), ("Ann", 2, 4), ("Di", 6, 3)])
+  expect told(chart.move_to(6)) == ["Ann from 1 with -1 to 1 with 2"]
+  expect listed(chart.top_with_ties(1)) == "1 Bo 2, 1 Cy 2, 1 Ann 2"
+  expect chart.around("Ann", 1, 1).map(rows => listed(rows)) == "1 Cy 2, 1 Ann 2, 2 Di 6"
+  expect listed(chart.between(2, 6)) == "1 Bo 2, 1 Cy 2, 1 Ann 2, 2 Di 6"
+  expect chart.between(6, 2).is_empty()
+}
+
+test "a tie outlasts a crowd that drops out" {
+  var chart = Chart<Int>.new(2, 2, :first_come)
+    .given(List.filled_by(1_000, member => (member, 7, if member % 250 == 0 { 2 } else { 1 })))
+  crowd = chart.move_to(3)
+  expect crowd.size == 996 and crowd.all(shift => shift.after is none)
+  chart.record(1, 7, 3)
+  expect listed(chart.all()) == "1 0 7, 2 250 7, 3 500 7, 4 750 7, 5 1 7"
+  expect told(chart.move_to(4)) == [
+    "0 from 1 with 7 to out",
+    "250 from 2 with 7 to out",
+    "500 from 3 with 7 to out",
+    "750 from 4 with 7 to out",
+  ]
+  expect listed(chart.all()) == "1 1 7"
+}
+
+test "the limit on amounts follows a rename" {
+  var chart = Chart<Text>.new(period: 3, now: 3).given([("Ann", 1, 3), ("Ann", smallest, 3)])
+  chart.rename("Ann", "Eve")
+  expect chart.record("Eve", 1, 2) fails :too_large
+  expect chart.record("Ann", 1, 2)
+  expect recordings_in(chart) == [("Ann", 1, 2), ("Eve", -largest, 3)]
+}
+
+expect "{Refusal.after_now}" == "an amount can't be recorded at a time after the chart's now"
+
+expect "{Refusal.too_large}"
+  == "a member's entries can't add up to over 2^63 - 1, with their signs ignored"
+
+expect "{Refusal.backward}" == "a chart's now can't move backward"

@@ -247,3 +247,30 @@ test "a name is any value of the members' type, even none or an empty text" {
   expect board.rename("Ann", none) and board.score(none) == 5
   expect board.rename(none, "") and board.score("") == 5 and board.size() == 1
 }
+
+test "a top list counts members, and not ranks" {
+  board = Standings<Text, Int>.new(:latest, :shared_without_gaps)
+    .given([("Ann", 9), ("Bo", 9), ("Cy", 7), ("Di", 7), ("Ed", 5)])
+  expect listed(board.top_with_ties(3)) == "1 Ann 9, 1 Bo 9, 2 Cy 7, 2 Di 7"
+  expect board.rank("Ed") == 3
+}
+
+test "the other zero is a repeat" {
+  var board = Standings<Text, F64>.new(:latest, :first_come).given([("Ann", 0.0), ("Bo", 0.0)])
+  expect not board.submit("Ann", -0.0)
+  expect board.rank("Ann") == 1 and board.score("Ann")?.bits() == 0
+}
+
+test "a copy goes its own way" {
+  var board = Standings<Int, Int>.new(:latest).given(List.filled_by(100, n => (n, n)))
+  var twin = copy board
+  for member in 0..98 { board.remove(member) }
+  board.rename(99, 100)
+  expect listed(board.all()) == "1 100 99, 2 98 98"
+  expect twin.size() == 100 and twin.rank(99) == 1
+  expect twin.submit_and_report(0, 2)
+    == Report { counted: true, old_rank: 100, rank: 98, passed: [1], fell_behind: [] }
+}
+
+expect "{Incomparable {}}" == "a score can't be compared with others, as it isn't equal to itself"
+expect "{NameTaken {}}" == "a member can't be renamed, as another member has the new name"
