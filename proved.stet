@@ -21,16 +21,16 @@ import ./standings {
 // which is slow, and may not succeed for a type that we haven't tried.
 must only panic explicitly
 
-type Change<Member, Score> =
+type BoardChange<Member, Score> =
   | submit(Member, Score)
   | report(Member, Score)
   | remove(Member)
   | rename(Member, Member)
 
 // Returns whether anything changed, or none if the change was refused.
-fn apply<Member: Key + Copy + Owned, Score: Ordered + Copy + Owned>(
+fn apply_to_board<Member: Key + Copy + Owned, Score: Ordered + Copy + Owned>(
   edit board: Standings<Member, Score>,
-  change: Change<Member, Score>,
+  change: BoardChange<Member, Score>,
 ) -> ignorable Bool? {
   {
     match change {
@@ -49,7 +49,7 @@ fn apply<Member: Key + Copy + Owned, Score: Ordered + Copy + Owned>(
 // allow(not-assumed): no user can call this, and it rests on `like_standings_list_alike`.
 fn rebuilding_loses_nothing<Member: Key + Copy + Owned, Score: Ordered + Copy + Owned>(
   edit board: Standings<Member, Score>,
-  changes: [Change<Member, Score>],
+  changes: [BoardChange<Member, Score>],
 ) -> Standings<Member, Score> {
   claim succeeds and identical(result.all(), board.all())
 
@@ -58,7 +58,7 @@ fn rebuilding_loses_nothing<Member: Key + Copy + Owned, Score: Ordered + Copy + 
     // Their arrival numbers differ, but no change depends on those.
     invariant board.is_like(twin)
 
-    change_both(edit board, edit twin, change)
+    apply_to_both_boards(edit board, edit twin, change)
   }
 
   proof like_standings_list_alike(board, twin)
@@ -83,15 +83,15 @@ fn rebuilt<Member: Key + Copy + Owned, Score: Ordered + Copy + Owned>(
   twin
 }
 
-fn change_both<Member: Key + Copy + Owned, Score: Ordered + Copy + Owned>(
+fn apply_to_both_boards<Member: Key + Copy + Owned, Score: Ordered + Copy + Owned>(
   edit board: Standings<Member, Score>,
   edit twin: Standings<Member, Score>,
-  change: Change<Member, Score>,
+  change: BoardChange<Member, Score>,
 ) {
   claim if (old board).is_like(old twin) { board.is_like(twin) }
 
-  apply(edit board, change)
-  apply(edit twin, change)
+  apply_to_board(edit board, change)
+  apply_to_board(edit twin, change)
   proof if (old board).is_like(old twin) {
     match change {
       :submit(member, score) | :report(member, score) =>
@@ -108,7 +108,7 @@ fn new_name_gets_old_answers<Member: Key + Copy + Owned, Score: Ordered + Copy +
   edit board: Standings<Member, Score>,
   member: Member,
   new_name: Member,
-  changes: [Change<Member, Score>],
+  changes: [BoardChange<Member, Score>],
 ) -> (Standings<Member, Score>, Bool)? {
   claim (result is not none) == ((old board).has(member) and not (old board).has(new_name))
   claim if result is some((twin, outcomes_agree)) {
@@ -119,12 +119,12 @@ fn new_name_gets_old_answers<Member: Key + Copy + Owned, Score: Ordered + Copy +
   }
 
   var twin = copy board, outcomes_agree = true
-  if apply(edit twin, :rename(member, new_name)) != true { return none }
+  if apply_to_board(edit twin, :rename(member, new_name)) != true { return none }
   for change in changes {
     // Only the names differ, and a change does no more with names than to tell them apart.
     invariant board.is_like_swapped(twin, member, new_name) and outcomes_agree
 
-    if not change_both_swapped(edit board, edit twin, member, new_name, change) {
+    if not apply_to_both_boards_swapped(edit board, edit twin, member, new_name, change) {
       outcomes_agree = false
     }
   }
@@ -134,26 +134,26 @@ fn new_name_gets_old_answers<Member: Key + Copy + Owned, Score: Ordered + Copy +
 }
 
 // Returns whether the change had the same outcome on both.
-fn change_both_swapped<Member: Key + Copy + Owned, Score: Ordered + Copy + Owned>(
+fn apply_to_both_boards_swapped<Member: Key + Copy + Owned, Score: Ordered + Copy + Owned>(
   edit board: Standings<Member, Score>,
   edit twin: Standings<Member, Score>,
   a: Member,
   b: Member,
-  change: Change<Member, Score>,
+  change: BoardChange<Member, Score>,
 ) -> Bool {
   claim if (old board).is_like_swapped(old twin, a, b) {
     result and board.is_like_swapped(twin, a, b)
   }
 
-  twins_change: Change<Member, Score> = match change {
+  twins_change: BoardChange<Member, Score> = match change {
     :submit(member, score) => :submit(swap_name(member, a, b), score)
     :report(member, score) => :report(swap_name(member, a, b), score)
     :remove(member) => :remove(swap_name(member, a, b))
     :rename(member, new_name) => :rename(swap_name(member, a, b), swap_name(new_name, a, b))
   }
 
-  outcome = apply(edit board, change)
-  twins_outcome = apply(edit twin, twins_change)
+  outcome = apply_to_board(edit board, change)
+  twins_outcome = apply_to_board(edit twin, twins_change)
   proof if (old board).is_like_swapped(old twin, a, b) {
     swapped_standings_answer_alike(old board, old twin, a, b)
     match change {
@@ -216,7 +216,7 @@ pub fn with_nested_floats(member: Text, score: List<List<[F32; 2]>>) {
 }
 
 // A recording is a member, an amount and a time.
-type Call<Member> =
+type ChartChange<Member> =
   | record(Member, Int, Int)
   | report(Member, Int, Int)
   | move(Int)
@@ -225,9 +225,12 @@ type Call<Member> =
 
 type Outcome = accepted | too_old | refused(Refusal) | not_renamed | name_taken
 
-fn make<Member: Key + Copy + Owned>(edit chart: Chart<Member>, call: Call<Member>) -> Outcome {
+fn apply_to_chart<Member: Key + Copy + Owned>(
+  edit chart: Chart<Member>,
+  change: ChartChange<Member>,
+) -> Outcome {
   {
-    match call {
+    match change {
       :record(member, amount, time) => if not chart.record(member, amount, time) { return :too_old }
       :report(member, amount, time) => if chart.record_and_report(member, amount, time) is none {
         return :too_old
@@ -246,16 +249,16 @@ fn make<Member: Key + Copy + Owned>(edit chart: Chart<Member>, call: Call<Member
   :accepted
 }
 
-// Makes any calls on a new chart, and logs a member's accepted amounts since it was last removed,
-// under whatever names it has had. It's listed exactly if some of those are within the period, and
-// its total is their sum.
+// Applies any changes to a new chart, and logs a member's accepted amounts since it was last
+// removed, under whatever names it has had. It's listed exactly if some of those are within the
+// period, and its total is their sum.
 fn total_is_what_was_accepted<Member: Key + Copy + Owned>(
   period: Period?,
   now: Int,
   ties: Ties,
   better: Better,
   member: Member,
-  calls: [Call<Member>],
+  changes: [ChartChange<Member>],
 ) -> (Chart<Member>, List<Line>) {
   claim if result.0.score(member) is some(total) {
     counting = later_than(result.1, result.0.cutoff())
@@ -265,10 +268,10 @@ fn total_is_what_was_accepted<Member: Key + Copy + Owned>(
   }
 
   var chart = Chart<Member>.new(period, now, ties, better), logs = Map<Member, List<Line>>()
-  for call in calls {
+  for change in changes {
     invariant agrees_with_logs(chart, logs)
 
-    make_and_log(edit chart, edit logs, call)
+    apply_and_log(edit chart, edit logs, change)
   }
 
   log = log_of(logs, member)
@@ -278,15 +281,15 @@ fn total_is_what_was_accepted<Member: Key + Copy + Owned>(
   (chart, log)
 }
 
-fn make_and_log<Member: Key + Copy + Owned>(
+fn apply_and_log<Member: Key + Copy + Owned>(
   edit chart: Chart<Member>,
   edit logs: Map<Member, List<Line>>,
-  call: Call<Member>,
+  change: ChartChange<Member>,
 ) {
   claim if agrees_with_logs(old chart, old logs) { agrees_with_logs(chart, logs) }
 
-  if make(edit chart, call) != :accepted { return }
-  match call {
+  if apply_to_chart(edit chart, change) != :accepted { return }
+  match change {
     :record(member, amount, time) | :report(member, amount, time) => {
       var log = log_of(logs, member)
       log.push(Line { time, amount })
@@ -360,38 +363,38 @@ fn steps_match_a_jump<Member: Key + Copy + Owned>(
 }
 
 // A chart that's restored from `entries()` has the old one's listing and entries, and still does
-// after both have been given any further calls. It accepts and refuses the same ones.
+// after both have been given any further changes. It accepts and refuses the same ones.
 // allow(not-assumed): no user can call this, and it rests on `like_standings_list_alike`.
 fn restoring_loses_nothing<Member: Key + Copy + Owned>(
   edit chart: Chart<Member>,
-  calls: [Call<Member>],
+  changes: [ChartChange<Member>],
 ) -> (Chart<Member>, Bool) {
   claim succeeds and chart.is_like(result.0) and identical(chart.all(), result.0.all()) and result.1
 
   var twin = restored(chart), outcomes_agree = true
-  for call in calls {
-    // Their arrival numbers differ, but no call depends on those.
+  for change in changes {
+    // Their arrival numbers differ, but no change depends on those.
     invariant chart.is_like(twin) and outcomes_agree
 
-    if not make_on_both(edit chart, edit twin, call) { outcomes_agree = false }
+    if not apply_to_both_charts(edit chart, edit twin, change) { outcomes_agree = false }
   }
 
   proof like_charts_list_alike(chart, twin)
   (twin, outcomes_agree)
 }
 
-// Returns whether the call had the same outcome on both.
-fn make_on_both<Member: Key + Copy + Owned>(
+// Returns whether the change had the same outcome on both.
+fn apply_to_both_charts<Member: Key + Copy + Owned>(
   edit chart: Chart<Member>,
   edit twin: Chart<Member>,
-  call: Call<Member>,
+  change: ChartChange<Member>,
 ) -> Bool {
   claim if (old chart).is_like(old twin) { result and chart.is_like(twin) }
 
-  outcome = make(edit chart, call)
-  twins_outcome = make(edit twin, call)
+  outcome = apply_to_chart(edit chart, change)
+  twins_outcome = apply_to_chart(edit twin, change)
   proof if (old chart).is_like(old twin) and outcome == :accepted {
-    match call {
+    match change {
       :record(member, amount, time) | :report(member, amount, time) =>
         like_charts_record_alike(old chart, old twin, chart, twin, member, amount, time)
       :move(_) => like_charts_age_alike(old chart, old twin, chart, twin)
@@ -421,14 +424,14 @@ fn restored<Member: Key + Copy + Owned>(chart: Chart<Member>) -> Chart<Member> {
   twin
 }
 
-// Renames a member in a copy of the chart. Then both are given any calls, with the two names
-// swapped for the copy. Each call has the same outcome, and each name the other's answers and
+// Renames a member in a copy of the chart. Then both are given any changes, with the two names
+// swapped for the copy. Each change has the same outcome, and each name the other's answers and
 // entries.
 fn new_name_gets_old_answers_in_a_chart<Member: Key + Copy + Owned>(
   edit chart: Chart<Member>,
   member: Member,
   new_name: Member,
-  calls: [Call<Member>],
+  changes: [ChartChange<Member>],
 ) -> (Chart<Member>, Bool)? {
   claim (result is not none) == ((old chart).has(member) and not (old chart).has(new_name))
   claim if result is some((twin, outcomes_agree)) {
@@ -439,12 +442,12 @@ fn new_name_gets_old_answers_in_a_chart<Member: Key + Copy + Owned>(
   }
 
   var twin = copy chart, outcomes_agree = true
-  if make(edit twin, :rename(member, new_name)) != :accepted { return none }
-  for call in calls {
-    // Only the names differ, and a call does no more with names than to tell them apart.
+  if apply_to_chart(edit twin, :rename(member, new_name)) != :accepted { return none }
+  for change in changes {
+    // Only the names differ, and a change does no more with names than to tell them apart.
     invariant chart.is_like_swapped(twin, member, new_name) and outcomes_agree
 
-    if not make_on_both_swapped(edit chart, edit twin, member, new_name, call) {
+    if not apply_to_both_charts_swapped(edit chart, edit twin, member, new_name, change) {
       outcomes_agree = false
     }
   }
@@ -453,19 +456,19 @@ fn new_name_gets_old_answers_in_a_chart<Member: Key + Copy + Owned>(
   (twin, outcomes_agree)
 }
 
-// Returns whether the call had the same outcome on both.
-fn make_on_both_swapped<Member: Key + Copy + Owned>(
+// Returns whether the change had the same outcome on both.
+fn apply_to_both_charts_swapped<Member: Key + Copy + Owned>(
   edit chart: Chart<Member>,
   edit twin: Chart<Member>,
   a: Member,
   b: Member,
-  call: Call<Member>,
+  change: ChartChange<Member>,
 ) -> Bool {
   claim if (old chart).is_like_swapped(old twin, a, b) {
     result and chart.is_like_swapped(twin, a, b)
   }
 
-  twins_call: Call<Member> = match call {
+  twins_change: ChartChange<Member> = match change {
     :record(member, amount, time) => :record(swap_name(member, a, b), amount, time)
     :report(member, amount, time) => :report(swap_name(member, a, b), amount, time)
     :move(now) => :move(now)
@@ -473,13 +476,13 @@ fn make_on_both_swapped<Member: Key + Copy + Owned>(
     :rename(member, new_name) => :rename(swap_name(member, a, b), swap_name(new_name, a, b))
   }
 
-  outcome = make(edit chart, call)
-  twins_outcome = make(edit twin, twins_call)
+  outcome = apply_to_chart(edit chart, change)
+  twins_outcome = apply_to_chart(edit twin, twins_change)
   proof if (old chart).is_like_swapped(old twin, a, b) {
     swapped_charts_answer_alike(old chart, old twin, a, b)
     prove outcome == twins_outcome
     if outcome == :accepted {
-      match call {
+      match change {
         :record(member, amount, time) | :report(member, amount, time) =>
           swapped_charts_record_alike(old chart, old twin, chart, twin, a, b, member, amount, time)
         :move(_) => swapped_charts_age_alike(old chart, old twin, chart, twin, a, b)
