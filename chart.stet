@@ -10,8 +10,7 @@ import ./ledger {
 }
 import ./ledgers { Ledgers }
 import ./standings {
-  Better, Count, NameTaken, Report, Standing, Standings, Ties, like_standings_list_alike,
-  like_standings_order_alike, like_standings_update_alike, same_order_is_alike, swapped,
+  Better, Count, NameTaken, Report, Standing, Standings, Ties, like_standings_list_alike, swapped,
   is_swapped_listing, swapped_listings_lose_alike, swapped_order_is_alike,
   swapped_standings_answer_alike, swapped_standings_order_alike, swapped_standings_update_alike,
   without_member,
@@ -409,15 +408,8 @@ internal spec fn Chart.has_rules_of(self, other: Chart<Member>) -> Bool {
   @period == other.period and @ties == other.ties and @better == other.better
 }
 
-// The two have the same rules, now, listing and entries, though their histories may differ.
-internal spec fn Chart.is_like(self, other: Chart<Member>) -> Bool {
-  @has_rules_of(other)
-    and @now == other.now
-    and @totals.is_like(other.totals)
-    and every member: Member { identical(@lines(member), other.lines(member)) }
-}
-
-// The two are alike, except that the names `a` and `b` have changed places.
+// The two have the same rules, now, listing and entries, except that the names `a` and `b` have
+// changed places. Their histories may differ.
 internal spec fn Chart.is_like_swapped(self, other: Chart<Member>, a: Member, b: Member) -> Bool {
   @has_rules_of(other)
     and @now == other.now
@@ -425,6 +417,11 @@ internal spec fn Chart.is_like_swapped(self, other: Chart<Member>, a: Member, b:
     and every member: Member {
       identical(@lines(member), other.lines(swapped(member, a, b)))
     }
+}
+
+// Swapping a name with itself changes nothing, so the two are just alike.
+internal spec fn Chart.is_like(self, other: Chart<Member>) -> Bool {
+  every name: Member { @is_like_swapped(other, name, name) }
 }
 
 spec fn Chart.are_entries_of(self, entries: [Entry<Member>], member: Member) -> Bool {

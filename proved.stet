@@ -2,18 +2,16 @@
 // function is proved for the types that it's called with, so this calls each one with several.
 import ./chart {
   Chart, Period, Refusal, aging_adds_up, all_entries_restore_it, next_entry_restores_more,
-  like_charts_age_alike, like_charts_list_alike, like_charts_record_alike, nothing_ages_early,
-  swapped_charts_age_alike, swapped_charts_answer_alike, swapped_charts_lose_alike,
-  swapped_charts_record_alike, swapped_charts_rename_alike,
+  like_charts_list_alike, nothing_ages_early, swapped_charts_age_alike, swapped_charts_answer_alike,
+  swapped_charts_lose_alike, swapped_charts_record_alike, swapped_charts_rename_alike,
 }
 import ./ledger {
   Line, has_time, later_sums_stay, later_than, oldest_line_leaves_first, part_has_room, sum_at,
   total_of, totals_go_by_times,
 }
 import ./standings {
-  Better, Standings, Ties, like_standings_have_same_members, like_standings_list_alike,
-  like_standings_update_alike, next_row_goes_last, swapped, swapped_listings_lose_alike,
-  swapped_standings_answer_alike, swapped_standings_update_alike,
+  Better, Standings, Ties, like_standings_list_alike, next_row_goes_last, swapped,
+  swapped_listings_lose_alike, swapped_standings_answer_alike, swapped_standings_update_alike,
 }
 
 // This covers the modules that are imported here. If it were in standings.stet, or if that had a
@@ -44,103 +42,16 @@ fn apply_to_board<Member: Key + Copy + Owned, Score: Ordered + Copy + Owned>(
   }
 }
 
-// Standings that are rebuilt from `all()` list the same rows as the old ones, and still do after
-// both have been given any further changes.
-// allow(not-assumed): no user can call this, and it rests on `like_standings_list_alike`.
-fn rebuilding_loses_nothing<Member: Key + Copy + Owned, Score: Ordered + Copy + Owned>(
-  edit board: Standings<Member, Score>,
-  changes: [BoardChange<Member, Score>],
-) -> Standings<Member, Score> {
-  claim succeeds and identical(result.all(), board.all())
-
-  var twin = rebuilt(board)
-  for change in changes {
-    // Their arrival numbers differ, but no change depends on those.
-    invariant board.is_like(twin)
-
-    apply_to_both_boards(edit board, edit twin, change)
-  }
-
-  proof like_standings_list_alike(board, twin)
-  twin
-}
-
-// This is README.md's way to get saved standings back.
-fn rebuilt<Member: Key + Copy + Owned, Score: Ordered + Copy + Owned>(
-  board: Standings<Member, Score>,
-) -> Standings<Member, Score> {
-  claim succeeds and board.is_like(result)
-
-  var twin = Standings<Member, Score>.new(board.keep, board.ties, board.better)
-  for done, row in board.all() {
-    invariant twin.keep == board.keep and twin.ties == board.ties and twin.better == board.better
-    invariant identical(twin.listing(), board.listing()[..done])
-
-    proof next_row_goes_last(board, twin, done, row.member, row.score)
-    twin.submit(row.member, row.score)
-  }
-
-  twin
-}
-
+// Applies a change to a board, and to its twin with the names `a` and `b` swapped. Returns whether
+// it had the same outcome on both. Every law about twins goes through this. One that swaps no names
+// passes anyone at all as both `a` and `b`.
 fn apply_to_both_boards<Member: Key + Copy + Owned, Score: Ordered + Copy + Owned>(
-  edit board: Standings<Member, Score>,
-  edit twin: Standings<Member, Score>,
-  change: BoardChange<Member, Score>,
-) {
-  claim if (old board).is_like(old twin) { board.is_like(twin) }
-
-  apply_to_board(edit board, change)
-  apply_to_board(edit twin, change)
-  proof if (old board).is_like(old twin) {
-    match change {
-      :submit(member, score) | :report(member, score) =>
-        like_standings_update_alike(old board, old twin, member, score)
-      :remove(_) => {}
-      :rename(_, _) => like_standings_have_same_members(old board, old twin)
-    }
-  }
-}
-
-// Renames a member in a copy of the standings. Then both are given any changes, with the two names
-// swapped for the copy. Each change has the same outcome, and each name the other's answers.
-fn new_name_gets_old_answers<Member: Key + Copy + Owned, Score: Ordered + Copy + Owned>(
-  edit board: Standings<Member, Score>,
-  member: Member,
-  new_name: Member,
-  changes: [BoardChange<Member, Score>],
-) -> (Standings<Member, Score>, Bool)? {
-  claim (result is not none) == ((old board).has(member) and not (old board).has(new_name))
-  claim if result is some((twin, outcomes_agree)) {
-    outcomes_agree
-      and board.is_like_swapped(twin, member, new_name)
-      and twin.rank(new_name) == board.rank(member)
-      and identical(twin.score(new_name), board.score(member))
-  }
-
-  var twin = copy board, outcomes_agree = true
-  if apply_to_board(edit twin, :rename(member, new_name)) != true { return none }
-  for change in changes {
-    // Only the names differ, and a change does no more with names than to tell them apart.
-    invariant board.is_like_swapped(twin, member, new_name) and outcomes_agree
-
-    if not apply_to_both_boards_swapped(edit board, edit twin, member, new_name, change) {
-      outcomes_agree = false
-    }
-  }
-
-  proof swapped_standings_answer_alike(board, twin, member, new_name)
-  (twin, outcomes_agree)
-}
-
-// Returns whether the change had the same outcome on both.
-fn apply_to_both_boards_swapped<Member: Key + Copy + Owned, Score: Ordered + Copy + Owned>(
   edit board: Standings<Member, Score>,
   edit twin: Standings<Member, Score>,
   a: Member,
   b: Member,
   change: BoardChange<Member, Score>,
-) -> Bool {
+) -> ignorable Bool {
   claim if (old board).is_like_swapped(old twin, a, b) {
     result and board.is_like_swapped(twin, a, b)
   }
@@ -178,6 +89,77 @@ fn swap_name<Member: Key + Copy + Owned>(name: Member, a: Member, b: Member) -> 
   if name == a { b } else if name == b { a } else { name }
 }
 
+// Standings that are rebuilt from `all()` list the same rows as the old ones, and still do after
+// both have been given any further changes.
+// allow(not-assumed): no user can call this, and it rests on `like_standings_list_alike`.
+fn rebuilding_loses_nothing<Member: Key + Copy + Owned, Score: Ordered + Copy + Owned>(
+  edit board: Standings<Member, Score>,
+  anyone: Member,
+  changes: [BoardChange<Member, Score>],
+) -> Standings<Member, Score> {
+  claim succeeds and identical(result.all(), board.all())
+
+  var twin = rebuilt(board)
+  for change in changes {
+    // Their arrival numbers differ, but no change depends on those.
+    invariant board.is_like_swapped(twin, anyone, anyone)
+
+    apply_to_both_boards(edit board, edit twin, anyone, anyone, change)
+  }
+
+  proof like_standings_list_alike(board, twin, anyone)
+  twin
+}
+
+// This is README.md's way to get saved standings back.
+fn rebuilt<Member: Key + Copy + Owned, Score: Ordered + Copy + Owned>(
+  board: Standings<Member, Score>,
+) -> Standings<Member, Score> {
+  claim succeeds and board.is_like(result)
+
+  var twin = Standings<Member, Score>.new(board.keep, board.ties, board.better)
+  for done, row in board.all() {
+    invariant twin.keep == board.keep and twin.ties == board.ties and twin.better == board.better
+    invariant identical(twin.listing(), board.listing()[..done])
+
+    proof next_row_goes_last(board, twin, done, row.member, row.score)
+    twin.submit(row.member, row.score)
+  }
+
+  twin
+}
+
+// Renames a member in a copy of the standings. Then both are given any changes, with the two names
+// swapped for the copy. Each change has the same outcome, and each name the other's answers.
+fn new_name_gets_old_answers<Member: Key + Copy + Owned, Score: Ordered + Copy + Owned>(
+  edit board: Standings<Member, Score>,
+  member: Member,
+  new_name: Member,
+  changes: [BoardChange<Member, Score>],
+) -> (Standings<Member, Score>, Bool)? {
+  claim (result is not none) == ((old board).has(member) and not (old board).has(new_name))
+  claim if result is some((twin, outcomes_agree)) {
+    outcomes_agree
+      and board.is_like_swapped(twin, member, new_name)
+      and twin.rank(new_name) == board.rank(member)
+      and identical(twin.score(new_name), board.score(member))
+  }
+
+  var twin = copy board, outcomes_agree = true
+  if apply_to_board(edit twin, :rename(member, new_name)) != true { return none }
+  for change in changes {
+    // Only the names differ, and a change does no more with names than to tell them apart.
+    invariant board.is_like_swapped(twin, member, new_name) and outcomes_agree
+
+    if not apply_to_both_boards(edit board, edit twin, member, new_name, change) {
+      outcomes_agree = false
+    }
+  }
+
+  proof swapped_standings_answer_alike(board, twin, member, new_name)
+  (twin, outcomes_agree)
+}
+
 fn call_everything<Member: Key + Copy + Owned, Score: Ordered + Copy + Owned>(
   member: Member,
   score: Score,
@@ -190,7 +172,7 @@ fn call_everything<Member: Key + Copy + Owned, Score: Ordered + Copy + Owned>(
   _ = board.submit_and_report(member, score)
   board.rename(member, member)
   board.remove(member)
-  _ = rebuilding_loses_nothing(edit board, [:submit(member, score)])
+  _ = rebuilding_loses_nothing(edit board, member, [:submit(member, score)])
   _ = new_name_gets_old_answers(edit board, member, member, [:submit(member, score)])
 }
 
@@ -247,6 +229,49 @@ fn apply_to_chart<Member: Key + Copy + Owned>(
   }
 
   :accepted
+}
+
+// Does for two charts what `apply_to_both_boards` does for standings.
+fn apply_to_both_charts<Member: Key + Copy + Owned>(
+  edit chart: Chart<Member>,
+  edit twin: Chart<Member>,
+  a: Member,
+  b: Member,
+  change: ChartChange<Member>,
+) -> Bool {
+  claim if (old chart).is_like_swapped(old twin, a, b) {
+    result and chart.is_like_swapped(twin, a, b)
+  }
+
+  twins_change: ChartChange<Member> = match change {
+    :record(member, amount, time) => :record(swap_name(member, a, b), amount, time)
+    :report(member, amount, time) => :report(swap_name(member, a, b), amount, time)
+    :move(now) => :move(now)
+    :remove(member) => :remove(swap_name(member, a, b))
+    :rename(member, new_name) => :rename(swap_name(member, a, b), swap_name(new_name, a, b))
+  }
+
+  outcome = apply_to_chart(edit chart, change)
+  twins_outcome = apply_to_chart(edit twin, twins_change)
+  proof if (old chart).is_like_swapped(old twin, a, b) {
+    swapped_charts_answer_alike(old chart, old twin, a, b)
+    prove outcome == twins_outcome
+    if outcome == :accepted {
+      match change {
+        :record(member, amount, time) | :report(member, amount, time) =>
+          swapped_charts_record_alike(old chart, old twin, chart, twin, a, b, member, amount, time)
+        :move(_) => swapped_charts_age_alike(old chart, old twin, chart, twin, a, b)
+        :remove(member) => {
+          swapped_charts_lose_alike(old chart, old twin, a, b, member)
+          prove chart.is_like_swapped(twin, a, b)
+        }
+        :rename(member, new_name) =>
+          swapped_charts_rename_alike(old chart, old twin, chart, twin, a, b, member, new_name)
+      }
+    }
+  }
+
+  outcome == twins_outcome
 }
 
 // Applies any changes to a new chart, and logs a member's accepted amounts since it was last
@@ -338,6 +363,7 @@ spec fn agrees_with_logs<Member: Key + Copy + Owned>(
 // allow(not-assumed): no user can call this, and it rests on `like_standings_list_alike`.
 fn steps_match_a_jump<Member: Key + Copy + Owned>(
   edit chart: Chart<Member>,
+  anyone: Member,
   stops: [Int],
 ) -> Chart<Member> {
   claim if succeeds {
@@ -357,8 +383,8 @@ fn steps_match_a_jump<Member: Key + Copy + Owned>(
   }
 
   jumper.move_to(chart.now)
-  proof like_charts_age_alike(old chart, old chart, jumper, chart)
-  proof like_charts_list_alike(jumper, chart)
+  proof swapped_charts_age_alike(old chart, old chart, jumper, chart, anyone, anyone)
+  proof like_charts_list_alike(jumper, chart, anyone)
   jumper
 }
 
@@ -367,6 +393,7 @@ fn steps_match_a_jump<Member: Key + Copy + Owned>(
 // allow(not-assumed): no user can call this, and it rests on `like_standings_list_alike`.
 fn restoring_loses_nothing<Member: Key + Copy + Owned>(
   edit chart: Chart<Member>,
+  anyone: Member,
   changes: [ChartChange<Member>],
 ) -> (Chart<Member>, Bool) {
   claim succeeds and chart.is_like(result.0) and identical(chart.all(), result.0.all()) and result.1
@@ -374,35 +401,15 @@ fn restoring_loses_nothing<Member: Key + Copy + Owned>(
   var twin = restored(chart), outcomes_agree = true
   for change in changes {
     // Their arrival numbers differ, but no change depends on those.
-    invariant chart.is_like(twin) and outcomes_agree
+    invariant chart.is_like_swapped(twin, anyone, anyone) and outcomes_agree
 
-    if not apply_to_both_charts(edit chart, edit twin, change) { outcomes_agree = false }
-  }
-
-  proof like_charts_list_alike(chart, twin)
-  (twin, outcomes_agree)
-}
-
-// Returns whether the change had the same outcome on both.
-fn apply_to_both_charts<Member: Key + Copy + Owned>(
-  edit chart: Chart<Member>,
-  edit twin: Chart<Member>,
-  change: ChartChange<Member>,
-) -> Bool {
-  claim if (old chart).is_like(old twin) { result and chart.is_like(twin) }
-
-  outcome = apply_to_chart(edit chart, change)
-  twins_outcome = apply_to_chart(edit twin, change)
-  proof if (old chart).is_like(old twin) and outcome == :accepted {
-    match change {
-      :record(member, amount, time) | :report(member, amount, time) =>
-        like_charts_record_alike(old chart, old twin, chart, twin, member, amount, time)
-      :move(_) => like_charts_age_alike(old chart, old twin, chart, twin)
-      :remove(_) | :rename(_, _) => {}
+    if not apply_to_both_charts(edit chart, edit twin, anyone, anyone, change) {
+      outcomes_agree = false
     }
   }
 
-  outcome == twins_outcome
+  proof like_charts_list_alike(chart, twin, anyone)
+  (twin, outcomes_agree)
 }
 
 // This is README.md's way to get a saved chart back.
@@ -447,56 +454,13 @@ fn new_name_gets_old_answers_in_a_chart<Member: Key + Copy + Owned>(
     // Only the names differ, and a change does no more with names than to tell them apart.
     invariant chart.is_like_swapped(twin, member, new_name) and outcomes_agree
 
-    if not apply_to_both_charts_swapped(edit chart, edit twin, member, new_name, change) {
+    if not apply_to_both_charts(edit chart, edit twin, member, new_name, change) {
       outcomes_agree = false
     }
   }
 
   proof swapped_charts_answer_alike(chart, twin, member, new_name)
   (twin, outcomes_agree)
-}
-
-// Returns whether the change had the same outcome on both.
-fn apply_to_both_charts_swapped<Member: Key + Copy + Owned>(
-  edit chart: Chart<Member>,
-  edit twin: Chart<Member>,
-  a: Member,
-  b: Member,
-  change: ChartChange<Member>,
-) -> Bool {
-  claim if (old chart).is_like_swapped(old twin, a, b) {
-    result and chart.is_like_swapped(twin, a, b)
-  }
-
-  twins_change: ChartChange<Member> = match change {
-    :record(member, amount, time) => :record(swap_name(member, a, b), amount, time)
-    :report(member, amount, time) => :report(swap_name(member, a, b), amount, time)
-    :move(now) => :move(now)
-    :remove(member) => :remove(swap_name(member, a, b))
-    :rename(member, new_name) => :rename(swap_name(member, a, b), swap_name(new_name, a, b))
-  }
-
-  outcome = apply_to_chart(edit chart, change)
-  twins_outcome = apply_to_chart(edit twin, twins_change)
-  proof if (old chart).is_like_swapped(old twin, a, b) {
-    swapped_charts_answer_alike(old chart, old twin, a, b)
-    prove outcome == twins_outcome
-    if outcome == :accepted {
-      match change {
-        :record(member, amount, time) | :report(member, amount, time) =>
-          swapped_charts_record_alike(old chart, old twin, chart, twin, a, b, member, amount, time)
-        :move(_) => swapped_charts_age_alike(old chart, old twin, chart, twin, a, b)
-        :remove(member) => {
-          swapped_charts_lose_alike(old chart, old twin, a, b, member)
-          prove chart.is_like_swapped(twin, a, b)
-        }
-        :rename(member, new_name) =>
-          swapped_charts_rename_alike(old chart, old twin, chart, twin, a, b, member, new_name)
-      }
-    }
-  }
-
-  outcome == twins_outcome
 }
 
 fn call_all_of_a_chart<Member: Key + Copy + Owned>(member: Member, period: Period?, time: Int) {
@@ -510,9 +474,9 @@ fn call_all_of_a_chart<Member: Key + Copy + Owned>(member: Member, period: Perio
   chart.rename(member, member)
   chart.remove(member)
   _ = total_is_what_was_accepted(period, time, chart.ties, chart.better, member, [:move(time)])
-  _ = restoring_loses_nothing(edit chart, [:move(time)])
+  _ = restoring_loses_nothing(edit chart, member, [:move(time)])
   _ = new_name_gets_old_answers_in_a_chart(edit chart, member, member, [:move(time)])
-  _ = steps_match_a_jump(edit chart, [time])
+  _ = steps_match_a_jump(edit chart, member, [time])
 }
 
 pub fn with_a_chart_of_texts(member: Text, period: Period?, time: Int) {

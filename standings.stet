@@ -651,20 +651,13 @@ internal spec fn Standings.listing(self) -> [(Member, Score)] {
   @entries().map(entry => (entry.member, entry.mark.score))
 }
 
-// The two have the same rules and the same listing, though their histories may differ.
-internal spec fn Standings.is_like(self, other: Standings<Member, Score>) -> Bool {
-  @keep == other.keep
-    and @ties == other.ties
-    and @better == other.better
-    and identical(@listing(), other.listing())
-}
-
 // What a name becomes when `a` and `b` change places.
 internal spec fn swapped<Member: Key>(name: Member, a: Member, b: Member) -> Member {
   if name == a { b } else if name == b { a } else { name }
 }
 
-// The two are alike, except that the names `a` and `b` have changed places.
+// The two have the same rules and the same listing, except that the names `a` and `b` have changed
+// places. Their histories may differ.
 internal spec fn Standings.is_like_swapped(
   self,
   other: Standings<Member, Score>,
@@ -675,6 +668,11 @@ internal spec fn Standings.is_like_swapped(
     and @ties == other.ties
     and @better == other.better
     and is_swapped_listing(@listing(), other.listing(), a, b)
+}
+
+// Swapping a name with itself changes nothing, so the two have just the same rules and listing.
+internal spec fn Standings.is_like(self, other: Standings<Member, Score>) -> Bool {
+  every name: Member { @is_like_swapped(other, name, name) }
 }
 
 internal spec fn is_swapped_listing<Member: Key, Score>(

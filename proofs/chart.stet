@@ -176,32 +176,6 @@ proof fn one_tick_ages<Member: Key + Copy + Owned>(
   }
 }
 
-internal proof fn like_charts_age_alike<Member: Key + Copy + Owned>(
-  chart: Chart<Member>,
-  twin: Chart<Member>,
-  aged: Chart<Member>,
-  aged_twin: Chart<Member>,
-) {
-  require chart.is_like(twin) and aged.now == aged_twin.now
-  require aged.is_aged(chart, chart.cutoff(), aged.cutoff())
-  require aged_twin.is_aged(twin, twin.cutoff(), aged_twin.cutoff())
-  claim aged.is_like(aged_twin)
-
-  like_standings_order_alike(chart.totals, twin.totals)
-  same_order_is_alike(aged.totals, aged_twin.totals)
-}
-
-// allow(not-assumed): only the laws in proved.stet rest on this, and no user can import those.
-internal proof fn like_charts_list_alike<Member: Key + Copy + Owned>(
-  chart: Chart<Member>,
-  twin: Chart<Member>,
-) {
-  require chart.is_like(twin)
-  claim identical(chart.all(), twin.all())
-
-  like_standings_list_alike(chart.totals, twin.totals)
-}
-
 proof fn next_members_entries_go_last<Member: Key + Copy + Owned>(
   chart: Chart<Member>,
   entries: [Entry<Member>],
@@ -298,31 +272,13 @@ internal proof fn all_entries_restore_it<Member: Key + Copy + Owned>(
     mutual_parts_are_identical(chart.lines(member), twin.lines(member))
   }
 
-  same_order_is_alike(chart.totals, twin.totals)
-}
-
-internal proof fn like_charts_record_alike<Member: Key + Copy + Owned>(
-  chart: Chart<Member>,
-  twin: Chart<Member>,
-  after: Chart<Member>,
-  twin_after: Chart<Member>,
-  member: Member,
-  amount: Int,
-  time: Int,
-) {
-  require chart.is_like(twin)
-  require after.follows_recording(chart, member, amount, time)
-  require twin_after.follows_recording(twin, member, amount, time)
-  claim after.is_like(twin_after)
-
-  mutual_parts_are_identical(after.lines(member), twin_after.lines(member))
-  if after.score(member) is some(total) {
-    like_standings_update_alike(chart.totals, twin.totals, member, total)
+  prove every name: Member { chart.is_like_swapped(twin, name, name) } by {
+    swapped_order_is_alike(chart.totals, twin.totals, name, name)
   }
 }
 
 // The lemmas from here on are about two charts in which the names `a` and `b` have changed places,
-// as they have after a rename.
+// as they have after a rename. If `a` is `b`, the two are just alike.
 internal proof fn swapped_charts_answer_alike<Member: Key + Copy + Owned>(
   chart: Chart<Member>,
   twin: Chart<Member>,
@@ -416,4 +372,16 @@ internal proof fn swapped_charts_rename_alike<Member: Key + Copy + Owned>(
   prove every name: Member {
     identical(after.lines(name), chart.lines(swapped(name, member, new_name)))
   }
+}
+
+// allow(not-assumed): only the laws in proved.stet rest on this, and no user can import those.
+internal proof fn like_charts_list_alike<Member: Key + Copy + Owned>(
+  chart: Chart<Member>,
+  twin: Chart<Member>,
+  anyone: Member,
+) {
+  require chart.is_like_swapped(twin, anyone, anyone)
+  claim identical(chart.all(), twin.all())
+
+  like_standings_list_alike(chart.totals, twin.totals, anyone)
 }

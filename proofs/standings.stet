@@ -418,38 +418,6 @@ proof fn same_scores_rank_alike<Member: Key + Copy + Owned, Score: Ordered + Cop
   }
 }
 
-// For an unknown type of score, the prover can't show that both calls of `all` return.
-// allow(not-assumed): only the laws in proved.stet rest on this, and no user can import those.
-internal proof fn like_standings_list_alike<Member: Key + Copy + Owned, Score: Ordered + Copy + Owned>(
-  board: Standings<Member, Score>,
-  twin: Standings<Member, Score>,
-) {
-  require board.is_like(twin)
-  claim identical(board.all(), twin.all())
-
-  same_scores_rank_alike(board, twin)
-}
-
-internal proof fn like_standings_update_alike<Member: Key + Copy + Owned, Score: Ordered + Copy + Owned>(
-  board: Standings<Member, Score>,
-  twin: Standings<Member, Score>,
-  member: Member,
-  score: Score,
-) {
-  require board.is_like(twin)
-  claim identical(board.listing_after(member, score), twin.listing_after(member, score))
-
-  prove identical(board.score(member), twin.score(member))
-}
-
-internal proof fn like_standings_have_same_members<Member: Key + Copy + Owned, Score: Ordered + Copy + Owned>(
-  board: Standings<Member, Score>,
-  twin: Standings<Member, Score>,
-) {
-  require board.is_like(twin)
-  claim every member: Member { board.has(member) == twin.has(member) }
-}
-
 // Submitting a listing's next row to a copy of the rows above it puts that row at the end.
 internal proof fn next_row_goes_last<Member: Key + Copy + Owned, Score: Ordered + Copy + Owned>(
   board: Standings<Member, Score>,
@@ -467,49 +435,8 @@ internal proof fn next_row_goes_last<Member: Key + Copy + Owned, Score: Ordered 
   prove splits_at(twin.listing(), done, ((_, held)) => not beats(board.better, score, held))
 }
 
-// The members' scores, and which of each two is above, leave only one listing.
-internal proof fn same_order_is_alike<Member: Key + Copy + Owned>(
-  board: Standings<Member, Int>,
-  twin: Standings<Member, Int>,
-) {
-  require every member: Member { board.score(member) == twin.score(member) }
-  require every member: Member {
-    every other: Member {
-      board.is_above(member, other) == twin.is_above(member, other)
-    }
-  }
-
-  claim identical(board.listing(), twin.listing())
-
-  prove every row in board.listing() { twin.score(row.0) == row.1 and twin.listing().has(row) }
-  prove every row in twin.listing() { board.score(row.0) == row.1 and board.listing().has(row) }
-
-  same_members_sorted(
-    board.listing(),
-    twin.listing(),
-    (upper, lower) => board.is_above(upper.0, lower.0),
-  )
-}
-
-internal proof fn like_standings_order_alike<Member: Key + Copy + Owned>(
-  board: Standings<Member, Int>,
-  twin: Standings<Member, Int>,
-) {
-  require board.is_like(twin)
-  claim every member: Member {
-    every other: Member {
-      board.is_above(member, other) == twin.is_above(member, other)
-    }
-  }
-
-  prove every i in 0..board.size() {
-    identical(board.listing()[i], twin.listing()[i])
-      and board.entries()[i].member == twin.entries()[i].member
-  }
-}
-
 // The lemmas from here on are about two standings in which the names `a` and `b` have changed
-// places, as they have after a rename.
+// places, as they have after a rename. If `a` is `b`, the two are just alike.
 internal proof fn swapped_standings_answer_alike<Member: Key + Copy + Owned, Score: Ordered + Copy + Owned>(
   board: Standings<Member, Score>,
   twin: Standings<Member, Score>,
@@ -586,6 +513,7 @@ internal proof fn swapped_standings_order_alike<Member: Key + Copy + Owned>(
   }
 }
 
+// The members' scores, and which of each two is above, leave only one listing.
 internal proof fn swapped_order_is_alike<Member: Key + Copy + Owned>(
   board: Standings<Member, Int>,
   twin: Standings<Member, Int>,
@@ -605,4 +533,17 @@ internal proof fn swapped_order_is_alike<Member: Key + Copy + Owned>(
   prove every row in board.listing() { twin.score(swapped(row.0, a, b)) == row.1 and rows.has(row) }
   prove every row in rows { board.score(row.0) == row.1 and board.listing().has(row) }
   same_members_sorted(board.listing(), rows, (upper, lower) => board.is_above(upper.0, lower.0))
+}
+
+// For an unknown type of score, the prover can't show that both calls of `all` return.
+// allow(not-assumed): only the laws in proved.stet rest on this, and no user can import those.
+internal proof fn like_standings_list_alike<Member: Key + Copy + Owned, Score: Ordered + Copy + Owned>(
+  board: Standings<Member, Score>,
+  twin: Standings<Member, Score>,
+  anyone: Member,
+) {
+  require board.is_like_swapped(twin, anyone, anyone)
+  claim identical(board.all(), twin.all())
+
+  same_scores_rank_alike(board, twin)
 }
