@@ -57,14 +57,15 @@ pub data Report<Member> {
 // A member's score, and when it got there. Arrivals are numbered in order, so no two marks tie.
 type Mark<Score> { score: Score, arrival: Int }
 
-type Entry<Member, Score> { member: Member, mark: Mark<Score> }
+// What the order holds for each member.
+type Slot<Member, Score> { member: Member, mark: Mark<Score> }
 
 pub type Standings<Member: Key + Copy + Owned, Score: Ordered + Copy + Owned> {
   pub readonly keep: Keep,
   pub readonly ties: Ties,
   pub readonly better: Better,
   marks: Map<Member, Mark<Score>>,
-  order: Sequence<Entry<Member, Score>>,
+  order: Sequence<Slot<Member, Score>>,
   // The different scores that are held, best first. Only ranking without gaps fills it.
   levels: Sequence<Score>,
   next_arrival: Int,
@@ -75,8 +76,8 @@ pub type Standings<Member: Key + Copy + Owned, Score: Ordered + Copy + Owned> {
   claim lists_exactly(@order.items(), @marks)
   claim if @ties == :shared_without_gaps { are_levels_of(@better, @levels.items(), @order.items()) }
   claim @order.is_balanced() and @levels.is_balanced()
-  claim every entry in @order.items() {
-    draws(entry.mark.score, entry.mark.score) and entry.mark.arrival < @next_arrival
+  claim every slot in @order.items() {
+    draws(slot.mark.score, slot.mark.score) and slot.mark.arrival < @next_arrival
   }
 
 pub fn Standings.new(
@@ -102,13 +103,13 @@ pub fn Standings.new(
 
 // The number of members.
 pub fn Standings.size(self) -> Size {
-  claim result == @entries().size
+  claim result == @slots().size
 
   @order.size
 }
 
 pub fn Standings.has(self, member: Member) -> Bool {
-  claim result == any entry in @entries() { entry.member == member }
+  claim result == any slot in @slots() { slot.member == member }
 
   @marks.has(member)
 }
@@ -117,8 +118,8 @@ pub fn Standings.has(self, member: Member) -> Bool {
 pub fn Standings.score(self, member: Member) -> read Score? {
   from self
   claim (result is not none) == @has(member)
-  claim every entry in @entries() {
-    if entry.member == member { result is some(score) and identical(score, entry.mark.score) }
+  claim every slot in @slots() {
+    if slot.member == member { result is some(score) and identical(score, slot.mark.score) }
   }
 
   @marks.get(member)?.score
@@ -174,7 +175,7 @@ pub fn Standings.top_with_ties(self, count: Count) -> List<Standing<Member, Scor
   claim @are_rows(result, 0, result.size) and result.size >= min(count, @size())
 
   // Nobody who's left out has the score of someone who's in.
-  claim every left_out in @entries()[result.size..] {
+  claim every left_out in @slots()[result.size..] {
     every row in result { beats(@better, row.score, left_out.mark.score) }
   }
 
@@ -197,8 +198,8 @@ pub fn Standings.around(
 ) -> List<Standing<Member, Score>>? {
   claim (result is not none) == @has(member)
   claim if result is some(rows) {
-    every position, entry in @entries() {
-      if entry.member == member {
+    every position, slot in @slots() {
+      if slot.member == member {
         @are_rows(rows, max(position - above, 0), min(position + below + 1, @size()))
       }
     }
@@ -214,17 +215,17 @@ pub fn Standings.around(
 pub fn Standings.between(self, low: Score, high: Score) -> List<Standing<Member, Score>>
     fails Incomparable {
   spec best_bound = if @better == :higher { high } else { low }
-  spec first = @entries().count(entry => beats(@better, entry.mark.score, best_bound))
+  spec first = @slots().count(slot => beats(@better, slot.mark.score, best_bound))
   claim fails == (low != low or high != high)
   claim if succeeds { @are_rows(result, first, first + result.size) }
   claim if succeeds {
-    every position, entry in @entries() {
-      (first <= position < first + result.size) == (low <= entry.mark.score <= high)
+    every position, slot in @slots() {
+      (first <= position < first + result.size) == (low <= slot.mark.score <= high)
     }
   }
 
   if not is_comparable(low) or not is_comparable(high) { fail Incomparable {} }
-  proof band_lies_between_bounds(@better, @entries(), low, high)
+  proof band_lies_between_bounds(@better, @slots(), low, high)
   if high < low { return [] }
   match @better {
     :higher => @rows(@count_better(high), @count_as_good(low))
@@ -349,18 +350,18 @@ pub fn Standings.rename(edit self, member: Member, new_name: Member) -> ignorabl
 
   mark = @marks.swap_remove(member) else never
   position = @better.position_for(mark, @order)
-  prove position < @order.size and identical(@order.items()[position], Entry { member, mark })
-  proof entry_goes_with_mark(@better, @order.items(), old @marks, position, @marks)
+  prove position < @order.size and identical(@order.items()[position], Slot { member, mark })
+  proof slot_goes_with_mark(@better, @order.items(), old @marks, position, @marks)
   _ = @order.remove(position)
   spec others = @order.items()
   spec their_marks = @marks
-  @order.insert(position, Entry { member: new_name, mark })
+  @order.insert(position, Slot { member: new_name, mark })
   @marks[new_name] = mark
-  proof entry_comes_with_mark(others, their_marks, position, @order.items()[position], @marks)
+  proof slot_comes_with_mark(others, their_marks, position, @order.items()[position], @marks)
   prove lists_exactly(@order.items(), @marks)
-  prove every i, entry in (old self).entries() {
-    @order.items()[i].member == swapped(entry.member, member, new_name)
-      and identical(@order.items()[i].mark, entry.mark)
+  prove every i, slot in (old self).slots() {
+    @order.items()[i].member == swapped(slot.member, member, new_name)
+      and identical(@order.items()[i].mark, slot.mark)
   }
 
   proof swapped_standings_answer_alike(old self, self, member, new_name)
@@ -375,7 +376,7 @@ internal fn Standings.in_listed_order(self, members: [Member]) -> List<Member> {
 
   var positions = members.map(member => @better.position_for(@marks[member], @order))
   prove every i, position in positions {
-    position < @size() and @entries()[position].member == members[i]
+    position < @size() and @slots()[position].member == members[i]
   }
 
   prove if has_no_repeats(members) { has_no_repeats(positions) }
@@ -401,13 +402,13 @@ fn Standings.take_out(edit self, member: Member) -> ignorable Score? {
   position = @better.position_for(mark, @order)
 
   // The proof passes without the `prove` steps here and below, but only after a long search.
-  prove position < @order.size and identical(@order.items()[position], Entry { member, mark })
+  prove position < @order.size and identical(@order.items()[position], Slot { member, mark })
   proof if @ties == :shared_without_gaps {
     levels_after_removal(@better, @levels.items(), @order.items(), position)
   }
 
-  proof row_goes_with_entry(old self, position)
-  proof entry_goes_with_mark(@better, @order.items(), old @marks, position, @marks)
+  proof row_goes_with_slot(old self, position)
+  proof slot_goes_with_mark(@better, @order.items(), old @marks, position, @marks)
   _ = @order.remove(position)
   prove lists_exactly(@order.items(), @marks)
   if @ties == :shared_without_gaps and not is_held_beside(@order, position, mark.score) {
@@ -431,7 +432,7 @@ fn Standings.add(edit self, member: Member, score: Score) {
   position = @better.position_for(mark, @order)
   prove splits_at(@listing(), position, ((_, held)) => not beats(@better, score, held))
   proof if @ties == :shared_without_gaps {
-    levels_after_arrival(@better, @levels.items(), @order.items(), position, Entry { member, mark })
+    levels_after_arrival(@better, @levels.items(), @order.items(), position, Slot { member, mark })
   }
 
   if @ties == :shared_without_gaps and not is_held_beside(@order, position, score) {
@@ -440,10 +441,10 @@ fn Standings.add(edit self, member: Member, score: Score) {
     @levels.insert(level, score)
   }
 
-  @order.insert(position, Entry { member, mark })
+  @order.insert(position, Slot { member, mark })
   @marks[member] = mark
-  proof entry_comes_with_mark(
-    (old self).entries(),
+  proof slot_comes_with_mark(
+    (old self).slots(),
     old @marks,
     position,
     @order.items()[position],
@@ -458,24 +459,24 @@ fn Standings.rows(self, start: Int, end: Int) -> List<Standing<Member, Score>> {
   claim @are_rows(result, start, end)
 
   var rows = List<Standing<Member, Score>>()
-  for done, entry in take @order.slice(start, end) {
+  for done, slot in take @order.slice(start, end) {
     // The rows so far are right, so the next can take its rank from the last.
     invariant @are_rows(rows, start, start + done)
 
     position = start + done
     rank = if rows.last() is some(above) {
-      proof rank_follows_from_above(self, position, @entries()[position - 1].mark, entry.mark)
-      is_tied = are_equal(above.score, entry.mark.score)
+      proof rank_follows_from_above(self, position, @slots()[position - 1].mark, slot.mark)
+      is_tied = are_equal(above.score, slot.mark.score)
       match @ties {
         :shared_with_gaps => if is_tied { above.rank } else { position + 1 }
         :shared_without_gaps => if is_tied { above.rank } else { above.rank + 1 }
         :first_come => position + 1
       }
     } else {
-      @rank_of(entry.mark)
+      @rank_of(slot.mark)
     }
 
-    rows.push(Standing { rank, member: entry.member, score: entry.mark.score })
+    rows.push(Standing { rank, member: slot.member, score: slot.mark.score })
   }
 
   rows
@@ -510,8 +511,8 @@ fn Standings.crossed(
   (ahead, not_behind) = @bounds_of(mark)
   was = old_mark else return (@members(not_behind, @size()), [])
   (were_ahead, were_not_behind) = @bounds_of(was)
-  prove every i, entry in @entries() {
-    @marks.get(entry.member) is some(theirs)
+  prove every i, slot in @slots() {
+    @marks.get(slot.member) is some(theirs)
       and @is_ahead(mark, theirs) == (i >= not_behind)
       and @is_ahead(was, theirs) == (i >= were_not_behind)
       and @is_ahead(theirs, mark) == (i < ahead)
@@ -524,8 +525,8 @@ fn Standings.crossed(
 // Returns how many members are ahead of a mark, and how many are ahead of it or level with it.
 fn Standings.bounds_of(self, mark: Mark<Score>) -> (Size, Size) {
   require is_comparable(mark.score)
-  claim splits_at(@entries(), result.0, entry => @is_ahead(entry.mark, mark))
-  claim splits_at(@entries(), result.1, entry => not @is_ahead(mark, entry.mark))
+  claim splits_at(@slots(), result.0, slot => @is_ahead(slot.mark, mark))
+  claim splits_at(@slots(), result.1, slot => not @is_ahead(mark, slot.mark))
 
   if @ties != :first_come {
     return (@count_better(mark.score), @count_as_good(mark.score))
@@ -533,7 +534,7 @@ fn Standings.bounds_of(self, mark: Mark<Score>) -> (Size, Size) {
 
   (
     @better.position_for(mark, @order),
-    @order.partition_point(entry => not @better.lists_above(mark, entry.mark)),
+    @order.partition_point(slot => not @better.lists_above(mark, slot.mark)),
   )
 }
 
@@ -541,13 +542,13 @@ fn Standings.bounds_of(self, mark: Mark<Score>) -> (Size, Size) {
 fn Standings.members(self, start: Size, end: Size) -> List<Member> {
   require start <= @size() and end <= @size()
   claim every member: Member {
-    result.has(member) == any position in start..end { @entries()[position].member == member }
+    result.has(member) == any position in start..end { @slots()[position].member == member }
   }
 
   claim has_no_repeats(result) and @are_in_order(result)
 
   if end <= start { return [] }
-  @order.slice(start, end).map(entry => entry.member)
+  @order.slice(start, end).map(slot => slot.member)
 }
 
 fn Standings.rank_of(self, mark: Mark<Score>) -> Int {
@@ -563,21 +564,21 @@ fn Standings.rank_of(self, mark: Mark<Score>) -> Int {
 
 fn Standings.count_better(self, score: Score) -> Size {
   require is_comparable(score)
-  claim splits_at(@entries(), result, entry => beats(@better, entry.mark.score, score))
+  claim splits_at(@slots(), result, slot => beats(@better, slot.mark.score, score))
 
-  @order.partition_point(entry => @better.prefers(entry.mark.score, score))
+  @order.partition_point(slot => @better.prefers(slot.mark.score, score))
 }
 
 fn Standings.count_as_good(self, score: Score) -> Size {
   require is_comparable(score)
-  claim splits_at(@entries(), result, entry => not beats(@better, score, entry.mark.score))
+  claim splits_at(@slots(), result, slot => not beats(@better, score, slot.mark.score))
 
-  @order.partition_point(entry => not @better.prefers(score, entry.mark.score))
+  @order.partition_point(slot => not @better.prefers(score, slot.mark.score))
 }
 
-// Whether an entry on either side of the gap before `position` has this score.
+// Whether a slot on either side of the gap before `position` has this score.
 fn is_held_beside<Member: Owned, Score: Ordered + Owned>(
-  order: Sequence<Entry<Member, Score>>,
+  order: Sequence<Slot<Member, Score>>,
   position: Size,
   score: Score,
 ) -> Bool {
@@ -621,14 +622,14 @@ fn Better.lists_above<Score: Ordered>(self, mark: Mark<Score>, other: Mark<Score
 fn Better.position_for<Member: Owned, Score: Ordered + Owned>(
   self,
   mark: Mark<Score>,
-  order: Sequence<Entry<Member, Score>>,
+  order: Sequence<Slot<Member, Score>>,
 ) -> Size {
   require is_comparable(mark.score)
   claim if is_best_first(self, order.items()) {
-    splits_at(order.items(), result, entry => is_listed_above(self, entry.mark, mark))
+    splits_at(order.items(), result, slot => is_listed_above(self, slot.mark, mark))
   }
 
-  order.partition_point(entry => @lists_above(entry.mark, mark))
+  order.partition_point(slot => @lists_above(slot.mark, mark))
 }
 
 // Returns where a score is among the levels, or would be.
@@ -644,11 +645,11 @@ fn Better.level_for<Score: Ordered + Owned>(self, score: Score, levels: Sequence
 // The claims above are written in these terms, which are never compiled.
 
 // Everyone, in the order they're listed.
-spec fn Standings.entries(self) -> [Entry<Member, Score>] { @order.items() }
+spec fn Standings.slots(self) -> [Slot<Member, Score>] { @order.items() }
 
-// What a user can see of the entries, which leaves out their arrival numbers.
+// What a user can see of the slots, which leaves out their arrival numbers.
 internal spec fn Standings.listing(self) -> [(Member, Score)] {
-  @entries().map(entry => (entry.member, entry.mark.score))
+  @slots().map(slot => (slot.member, slot.mark.score))
 }
 
 // What a name becomes when `a` and `b` change places.
@@ -736,23 +737,23 @@ spec fn is_listed_above<Score: Ordered>(
 
 spec fn is_best_first<Member, Score: Ordered>(
   better: Better,
-  entries: [Entry<Member, Score>],
+  slots: [Slot<Member, Score>],
 ) -> Bool {
-  every j in 0..entries.size {
-    every i in 0..j { is_listed_above(better, entries[i].mark, entries[j].mark) }
+  every j in 0..slots.size {
+    every i in 0..j { is_listed_above(better, slots[i].mark, slots[j].mark) }
   }
 }
 
-// Each entry has its member's mark, and each member has an entry.
+// Each slot has its member's mark, and each member has a slot.
 spec fn lists_exactly<Member: Key, Score>(
-  entries: [Entry<Member, Score>],
+  slots: [Slot<Member, Score>],
   marks: Map<Member, Mark<Score>>,
 ) -> Bool {
-  (every entry in entries {
-    marks.get(entry.member) is some(mark) and identical(mark, entry.mark)
+  (every slot in slots {
+    marks.get(slot.member) is some(mark) and identical(mark, slot.mark)
   })
     and every member, _ in marks {
-      any entry in entries { entry.member == member }
+      any slot in slots { slot.member == member }
     }
 }
 
@@ -779,32 +780,32 @@ spec fn is_falling<Score: Ordered>(better: Better, levels: [Score]) -> Bool {
 spec fn are_levels_of<Member, Score: Ordered>(
   better: Better,
   levels: [Score],
-  entries: [Entry<Member, Score>],
+  slots: [Slot<Member, Score>],
 ) -> Bool {
   is_falling(better, levels)
     and (every level in levels {
-      any entry in entries { draws(entry.mark.score, level) }
+      any slot in slots { draws(slot.mark.score, level) }
     })
-    and every entry in entries {
-      any level in levels { draws(entry.mark.score, level) }
+    and every slot in slots {
+      any level in levels { draws(slot.mark.score, level) }
     }
 }
 
 spec fn Standings.true_rank(self, mark: Mark<Score>) -> Int {
   1 + match @ties {
-    :shared_with_gaps => @entries().count(other => beats(@better, other.mark.score, mark.score))
+    :shared_with_gaps => @slots().count(other => beats(@better, other.mark.score, mark.score))
     :shared_without_gaps => @levels.items().count(level => beats(@better, level, mark.score))
-    :first_come => @entries().count(other => is_listed_above(@better, other.mark, mark))
+    :first_come => @slots().count(other => is_listed_above(@better, other.mark, mark))
   }
 }
 
-// The rows show the entries from `start` up to `end`, each with its true rank.
+// The rows show the slots from `start` up to `end`, each with its true rank.
 spec fn Standings.are_rows(self, rows: [Standing<Member, Score>], start: Int, end: Int) -> Bool {
   0 <= start <= end <= @size() and rows.size == end - start and every i, row in rows {
-    entry = @entries()[start + i]
-    row.member == entry.member
-      and identical(row.score, entry.mark.score)
-      and row.rank == @true_rank(entry.mark)
+    slot = @slots()[start + i]
+    row.member == slot.member
+      and identical(row.score, slot.mark.score)
+      and row.rank == @true_rank(slot.mark)
   }
 }
 
@@ -841,7 +842,7 @@ internal spec fn Standings.follows_submit(
   mark = @marks.get(member) else return false
   identical(mark.score, score)
     and @differs_only_in(member, before)
-    and every entry in before.entries() { entry.mark.arrival < mark.arrival }
+    and every slot in before.slots() { slot.mark.arrival < mark.arrival }
 }
 
 spec fn Standings.is_ahead(self, mark: Mark<Score>, other: Mark<Score>) -> Bool {

@@ -100,22 +100,22 @@ proof fn at_most_is_not_greater<Score: Ordered>(better: Better, low: Score, high
 // A band is given in terms of `<=`, and this puts it in terms of `beats`.
 proof fn band_lies_between_bounds<Member, Score: Ordered>(
   better: Better,
-  entries: [Entry<Member, Score>],
+  slots: [Slot<Member, Score>],
   low: Score,
   high: Score,
 ) {
   require draws(low, low) and draws(high, high)
-  require every entry in entries { draws(entry.mark.score, entry.mark.score) }
+  require every slot in slots { draws(slot.mark.score, slot.mark.score) }
 
   spec best = if better == :higher { high } else { low }
   spec worst = if better == :higher { low } else { high }
   claim (high < low) == beats(better, worst, best)
-  claim every entry in entries {
-    (low <= entry.mark.score <= high)
-      == (not beats(better, entry.mark.score, best) and not beats(better, worst, entry.mark.score))
+  claim every slot in slots {
+    (low <= slot.mark.score <= high)
+      == (not beats(better, slot.mark.score, best) and not beats(better, worst, slot.mark.score))
   } by {
-    at_most_is_not_greater(better, low, entry.mark.score)
-    at_most_is_not_greater(better, entry.mark.score, high)
+    at_most_is_not_greater(better, low, slot.mark.score)
+    at_most_is_not_greater(better, slot.mark.score, high)
   }
 
   at_most_is_not_greater(better, low, high)
@@ -123,15 +123,15 @@ proof fn band_lies_between_bounds<Member, Score: Ordered>(
 
 proof fn held_beside_or_nowhere<Member, Score: Ordered>(
   better: Better,
-  entries: [Entry<Member, Score>],
+  slots: [Slot<Member, Score>],
   position: Int,
   mark: Mark<Score>,
 ) {
-  require is_best_first(better, entries)
-  require splits_at(entries, position, entry => is_listed_above(better, entry.mark, mark))
-  require position == 0 or not draws(entries[position - 1].mark.score, mark.score)
-  require position == entries.size or not draws(entries[position].mark.score, mark.score)
-  claim every entry in entries { not draws(entry.mark.score, mark.score) }
+  require is_best_first(better, slots)
+  require splits_at(slots, position, slot => is_listed_above(better, slot.mark, mark))
+  require position == 0 or not draws(slots[position - 1].mark.score, mark.score)
+  require position == slots.size or not draws(slots[position].mark.score, mark.score)
+  claim every slot in slots { not draws(slot.mark.score, mark.score) }
 }
 
 proof fn rank_follows_from_above<Member: Key + Copy + Owned, Score: Ordered + Copy + Owned>(
@@ -142,8 +142,8 @@ proof fn rank_follows_from_above<Member: Key + Copy + Owned, Score: Ordered + Co
 ) {
   require 0 < position < board.size()
 
-  require identical(above, board.entries()[position - 1].mark)
-  require identical(mark, board.entries()[position].mark)
+  require identical(above, board.slots()[position - 1].mark)
+  require identical(mark, board.slots()[position].mark)
   claim board.true_rank(mark)
     == if board.ties != :first_come and draws(above.score, mark.score) {
       board.true_rank(above)
@@ -155,14 +155,14 @@ proof fn rank_follows_from_above<Member: Key + Copy + Owned, Score: Ordered + Co
 
   if board.ties == :first_come {
     prove splits_at(
-      board.entries(),
+      board.slots(),
       position,
       other => is_listed_above(board.better, other.mark, mark),
     )
   } else if not draws(above.score, mark.score) {
     if board.ties == :shared_with_gaps {
       prove splits_at(
-        board.entries(),
+        board.slots(),
         position,
         other => beats(board.better, other.mark.score, mark.score),
       )
@@ -181,7 +181,7 @@ proof fn ranks_follow_order<Member: Key + Copy + Owned, Score: Ordered + Copy + 
   mark: Mark<Score>,
   other: Mark<Score>,
 ) {
-  require any entry in board.entries() { identical(entry.mark, mark) }
+  require any slot in board.slots() { identical(slot.mark, mark) }
   require draws(other.score, other.score)
   claim if board.is_ahead(mark, other) {
     board.true_rank(mark) < board.true_rank(other)
@@ -201,15 +201,15 @@ proof fn ranks_follow_order<Member: Key + Copy + Owned, Score: Ordered + Copy + 
     )
   } else if board.ties == :shared_with_gaps {
     counts_compare(
-      board.entries(),
-      entry => beats(better, entry.mark.score, mark.score),
-      entry => beats(better, entry.mark.score, other.score),
+      board.slots(),
+      slot => beats(better, slot.mark.score, mark.score),
+      slot => beats(better, slot.mark.score, other.score),
     )
   } else {
     counts_compare(
-      board.entries(),
-      entry => is_listed_above(better, entry.mark, mark),
-      entry => is_listed_above(better, entry.mark, other),
+      board.slots(),
+      slot => is_listed_above(better, slot.mark, mark),
+      slot => is_listed_above(better, slot.mark, other),
     )
   }
 }
@@ -231,16 +231,16 @@ proof fn counts_compare<T: Exact>(items: [T], first: fn(T) -> Bool, second: fn(T
 proof fn levels_after_arrival<Member, Score: Ordered>(
   better: Better,
   levels: [Score],
-  entries: [Entry<Member, Score>],
+  slots: [Slot<Member, Score>],
   position: Int,
-  entry: Entry<Member, Score>,
+  slot: Slot<Member, Score>,
 ) {
-  require 0 <= position <= entries.size and are_levels_of(better, levels, entries)
-  require draws(entry.mark.score, entry.mark.score)
+  require 0 <= position <= slots.size and are_levels_of(better, levels, slots)
+  require draws(slot.mark.score, slot.mark.score)
 
-  spec score = entry.mark.score
-  spec all = entries[..position] + [entry] + entries[position..]
-  claim if any other in entries { draws(other.mark.score, score) } {
+  spec score = slot.mark.score
+  spec all = slots[..position] + [slot] + slots[position..]
+  claim if any other in slots { draws(other.mark.score, score) } {
     are_levels_of(better, levels, all)
   } else {
     every at in 0..=levels.size {
@@ -251,18 +251,18 @@ proof fn levels_after_arrival<Member, Score: Ordered>(
   }
 }
 
-// An entry's level stays if someone else holds that score, and otherwise goes with it.
+// A slot's level stays if someone else holds that score, and otherwise goes with it.
 proof fn levels_after_removal<Member, Score: Ordered>(
   better: Better,
   levels: [Score],
-  entries: [Entry<Member, Score>],
+  slots: [Slot<Member, Score>],
   position: Int,
 ) {
-  require 0 <= position < entries.size and are_levels_of(better, levels, entries)
+  require 0 <= position < slots.size and are_levels_of(better, levels, slots)
 
-  spec score = entries[position].mark.score
-  spec rest = entries.without(position)
-  claim if any entry in rest { draws(entry.mark.score, score) } {
+  spec score = slots[position].mark.score
+  spec rest = slots.without(position)
+  claim if any slot in rest { draws(slot.mark.score, score) } {
     are_levels_of(better, levels, rest)
   } else {
     every at, level in levels {
@@ -270,79 +270,79 @@ proof fn levels_after_removal<Member, Score: Ordered>(
     }
   }
 
-  if not rest.any(entry => draws(entry.mark.score, score)) {
+  if not rest.any(slot => draws(slot.mark.score, score)) {
     prove every at, level in levels {
       if draws(level, score) { are_levels_of(better, levels.without(at), rest) }
     } by {
-      level_goes_with_entry(better, levels, entries, at, position)
+      level_goes_with_slot(better, levels, slots, at, position)
     }
   }
 }
 
-proof fn level_goes_with_entry<Member, Score: Ordered>(
+proof fn level_goes_with_slot<Member, Score: Ordered>(
   better: Better,
   levels: [Score],
-  entries: [Entry<Member, Score>],
+  slots: [Slot<Member, Score>],
   at: Int,
   position: Int,
 ) {
-  require 0 <= at < levels.size and 0 <= position < entries.size
-  require are_levels_of(better, levels, entries) and draws(levels[at], entries[position].mark.score)
-  require every entry in entries.without(position) {
-    not draws(entry.mark.score, entries[position].mark.score)
+  require 0 <= at < levels.size and 0 <= position < slots.size
+  require are_levels_of(better, levels, slots) and draws(levels[at], slots[position].mark.score)
+  require every slot in slots.without(position) {
+    not draws(slot.mark.score, slots[position].mark.score)
   }
 
-  claim are_levels_of(better, levels.without(at), entries.without(position))
+  claim are_levels_of(better, levels.without(at), slots.without(position))
 
-  // No two levels draw, so none of the others was this entry's.
-  prove every level in levels.without(at) { not draws(entries[position].mark.score, level) }
+  // No two levels draw, so none of the others was this slot's.
+  prove every level in levels.without(at) { not draws(slots[position].mark.score, level) }
 }
 
-// A member has just one entry, so taking that out and its mark too leaves the two in agreement.
-proof fn entry_goes_with_mark<Member: Key, Score: Ordered>(
+// A member has just one slot, so taking that out and its mark too leaves the two in agreement.
+proof fn slot_goes_with_mark<Member: Key, Score: Ordered>(
   better: Better,
-  entries: [Entry<Member, Score>],
+  slots: [Slot<Member, Score>],
   marks: Map<Member, Mark<Score>>,
   position: Int,
   marks_left: Map<Member, Mark<Score>>,
 ) {
-  require 0 <= position < entries.size
-  require is_best_first(better, entries) and lists_exactly(entries, marks)
-  require not marks_left.has(entries[position].member)
+  require 0 <= position < slots.size
+  require is_best_first(better, slots) and lists_exactly(slots, marks)
+  require not marks_left.has(slots[position].member)
   require every other: Member {
-    other == entries[position].member or identical(marks_left.get(other), marks.get(other))
+    other == slots[position].member or identical(marks_left.get(other), marks.get(other))
   }
 
-  claim lists_exactly(entries.without(position), marks_left)
+  claim lists_exactly(slots.without(position), marks_left)
 }
 
-proof fn row_goes_with_entry<Member: Key + Copy + Owned, Score: Ordered + Copy + Owned>(
+proof fn row_goes_with_slot<Member: Key + Copy + Owned, Score: Ordered + Copy + Owned>(
   board: Standings<Member, Score>,
   position: Int,
 ) {
   require 0 <= position < board.size()
 
-  spec member = board.entries()[position].member
+  spec member = board.slots()[position].member
   claim identical(
     without_member(board.listing(), member),
-    board.entries().without(position).map(entry => (entry.member, entry.mark.score)),
+    board.slots().without(position).map(slot => (slot.member, slot.mark.score)),
   )
 }
 
-proof fn entry_comes_with_mark<Member: Key, Score>(
-  entries: [Entry<Member, Score>],
+proof fn slot_comes_with_mark<Member: Key, Score>(
+  slots: [Slot<Member, Score>],
   marks: Map<Member, Mark<Score>>,
   position: Int,
-  entry: Entry<Member, Score>,
+  slot: Slot<Member, Score>,
   all_marks: Map<Member, Mark<Score>>,
 ) {
-  require 0 <= position <= entries.size and lists_exactly(entries, marks)
-  require not marks.has(entry.member) and identical(all_marks.get(entry.member), some(entry.mark))
+  require 0 <= position <= slots.size and lists_exactly(slots, marks)
+  require not marks.has(slot.member) and identical(all_marks.get(slot.member), some(slot.mark))
   require every other: Member {
-    other == entry.member or identical(all_marks.get(other), marks.get(other))
+    other == slot.member or identical(all_marks.get(other), marks.get(other))
   }
 
-  spec all = entries[..position] + [entry] + entries[position..]
+  spec all = slots[..position] + [slot] + slots[position..]
   claim lists_exactly(all, all_marks)
 }
 
@@ -350,13 +350,13 @@ proof fn first_rank_is_one<Member: Key + Copy + Owned, Score: Ordered + Copy + O
   board: Standings<Member, Score>,
 ) {
   require board.size() > 0
-  claim board.true_rank(board.entries()[0].mark) == 1
+  claim board.true_rank(board.slots()[0].mark) == 1
 
-  mark = board.entries()[0].mark
+  mark = board.slots()[0].mark
 
   // No score beats the first one's.
-  prove splits_at(board.entries(), 0, other => beats(board.better, other.mark.score, mark.score))
-  prove splits_at(board.entries(), 0, other => is_listed_above(board.better, other.mark, mark))
+  prove splits_at(board.slots(), 0, other => beats(board.better, other.mark.score, mark.score))
+  prove splits_at(board.slots(), 0, other => is_listed_above(board.better, other.mark, mark))
   if board.ties == :shared_without_gaps {
     prove splits_at(board.levels.items(), 0, level => beats(board.better, level, mark.score))
   }
@@ -377,27 +377,26 @@ proof fn ranks_agree_at<Member: Key + Copy + Owned, Score: Ordered + Copy + Owne
   position: Int,
 ) {
   require board.has_scores_of(twin) and 0 <= position < board.size()
-  claim board.true_rank(board.entries()[position].mark)
-    == twin.true_rank(twin.entries()[position].mark)
+  claim board.true_rank(board.slots()[position].mark) == twin.true_rank(twin.slots()[position].mark)
 
   prove identical(board.listing()[position].1, twin.listing()[position].1)
 
   if position > 0 {
-    (above, own) = (board.entries()[position - 1].mark.score, board.entries()[position].mark.score)
-    identical_scores_draw(above, twin.entries()[position - 1].mark.score)
-    identical_scores_draw(own, twin.entries()[position].mark.score)
+    (above, own) = (board.slots()[position - 1].mark.score, board.slots()[position].mark.score)
+    identical_scores_draw(above, twin.slots()[position - 1].mark.score)
+    identical_scores_draw(own, twin.slots()[position].mark.score)
     ranks_agree_at(board, twin, position - 1)
     rank_follows_from_above(
       board,
       position,
-      board.entries()[position - 1].mark,
-      board.entries()[position].mark,
+      board.slots()[position - 1].mark,
+      board.slots()[position].mark,
     )
     rank_follows_from_above(
       twin,
       position,
-      twin.entries()[position - 1].mark,
-      twin.entries()[position].mark,
+      twin.slots()[position - 1].mark,
+      twin.slots()[position].mark,
     )
   } else {
     // Both start from 1.
@@ -412,7 +411,7 @@ proof fn same_scores_rank_alike<Member: Key + Copy + Owned, Score: Ordered + Cop
 ) {
   require board.has_scores_of(twin)
   claim every i in 0..board.size() {
-    board.true_rank(board.entries()[i].mark) == twin.true_rank(twin.entries()[i].mark)
+    board.true_rank(board.slots()[i].mark) == twin.true_rank(twin.slots()[i].mark)
   } by {
     ranks_agree_at(board, twin, i)
   }
@@ -451,8 +450,8 @@ internal proof fn swapped_standings_answer_alike<Member: Key + Copy + Owned, Sco
 
   prove every i in 0..board.size() {
     twin.listing()[i].0 == swapped(board.listing()[i].0, a, b)
-      and twin.entries()[i].member == swapped(board.entries()[i].member, a, b)
-      and identical(twin.entries()[i].mark.score, board.entries()[i].mark.score)
+      and twin.slots()[i].member == swapped(board.slots()[i].member, a, b)
+      and identical(twin.slots()[i].mark.score, board.slots()[i].mark.score)
   }
 
   same_scores_rank_alike(board, twin)
@@ -509,7 +508,7 @@ internal proof fn swapped_standings_order_alike<Member: Key + Copy + Owned>(
 
   prove every i in 0..board.size() {
     twin.listing()[i].0 == swapped(board.listing()[i].0, a, b)
-      and twin.entries()[i].member == swapped(board.entries()[i].member, a, b)
+      and twin.slots()[i].member == swapped(board.slots()[i].member, a, b)
   }
 }
 
