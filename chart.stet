@@ -4,11 +4,11 @@
 pub module
 
 import ./ledger {
-  Line, has_room, has_time, is_oldest_first, is_with_amount, later_cutoff_decides, later_than,
-  line_is_its_times_sum, is_part_of, mutual_parts_are_identical, oldest_line_leaves_first, sum_at,
-  total_of,
+  LedgerEntry, has_room, has_time, is_oldest_first, is_with_amount, later_cutoff_decides,
+  later_than, entry_is_its_times_sum, is_part_of, mutual_parts_are_identical,
+  oldest_entry_leaves_first, sum_at, total_of,
 }
-import ./ledgers { Ledgers }
+import ./entry_store { EntryStore }
 import ./standings {
   Better, Count, NameTaken, Report, Standing, Standings, Ties, like_standings_list_alike, swapped,
   is_swapped_listing, swapped_listings_lose_alike, swapped_order_is_alike,
@@ -53,26 +53,26 @@ pub type Chart<Member: Key + Copy + Owned> {
   pub readonly now: Int,
   pub readonly ties: Ties,
   pub readonly better: Better,
-  ledgers: Ledgers<Member>,
+  store: EntryStore<Member>,
   // Any Int can be compared, so these never fail with Incomparable.
   totals: Standings<Member, Int>,
-  // The most members that a removal has found since the ledgers' hash table was last shrunk.
+  // The most members that a removal has found since the store's hash table was last shrunk.
   peak_size: Size = 0,
 }
   claim @totals.keep == :latest and @totals.ties == @ties and @totals.better == @better
   // A member is listed exactly while it has an entry, and its score is their total.
   claim every member: Member {
-    lines = @ledgers.lines(member)
+    entries = @store.entries_of(member)
     if @totals.score(member) is some(total) {
-      lines.size > 0 and total == total_of(lines)
+      entries.size > 0 and total == total_of(entries)
     } else {
-      lines.size == 0
+      entries.size == 0
     }
   }
   // Only the entries that count are kept.
   claim every member: Member {
     every time: Int {
-      if has_time(@ledgers.lines(member), time) { exact_cutoff(@now, @period) < time <= @now }
+      if has_time(@store.entries_of(member), time) { exact_cutoff(@now, @period) < time <= @now }
     }
   }
 
@@ -86,10 +86,10 @@ pub fn Chart.new(
     and result.now == now
     and result.ties == ties
     and result.better == better
-  claim result.size() == 0 and every member: Member { result.lines(member).size == 0 }
+  claim result.size() == 0 and every member: Member { result.entries_of(member).size == 0 }
 
   totals = Standings<Member, Int>.new(:latest, ties, better)
-  Chart { period, now, ties, better, ledgers: Ledgers.new(), totals }
+  Chart { period, now, ties, better, store: EntryStore.new(), totals }
 }
 
 // The number of members that have an entry which counts.
@@ -144,7 +144,7 @@ pub fn Chart.entries(self) -> List<Entry<Member>> {
     // So far, it has the entries of everyone above this row.
     invariant @are_entries_above(entries, done)
 
-    own = @entries_of(row.member)
+    own = @copy_entries_of(row.member)
     proof next_members_entries_go_last(self, entries, done, own)
     entries.append(own)
   }
@@ -171,7 +171,7 @@ pub fn Chart.record(edit self, member: Member, amount: Int, time: Int) -> ignora
 
   if time > @now { fail :after_now }
   if @is_too_old(time) { return false }
-  total = @ledgers.add(member, amount, time) else fail :too_large
+  total = @store.add(member, amount, time) else fail :too_large
   _ = @totals.submit(member, total) catch _ { never }
   true
 }
@@ -195,7 +195,7 @@ pub fn Chart.record_and_report(edit self, member: Member, amount: Int, time: Int
 
   if time > @now { fail :after_now }
   if @is_too_old(time) { return none }
-  total = @ledgers.add(member, amount, time) else fail :too_large
+  total = @store.add(member, amount, time) else fail :too_large
   @totals.submit_and_report(member, total) catch _ { never }
 }
 
@@ -211,7 +211,7 @@ pub fn Chart.move_to(edit self, now: Int) -> ignorable List<Shift<Member>> fails
   claim if succeeds { @is_aged(old self, (old self).cutoff(), @cutoff()) }
   claim if succeeds {
     every member: Member {
-      (any shift in result { shift.member == member }) == (old @ledgers).is_due(member, @cutoff())
+      (any shift in result { shift.member == member }) == (old @store).is_due(member, @cutoff())
     }
   }
 
@@ -238,7 +238,7 @@ pub fn Chart.move_to(edit self, now: Int) -> ignorable List<Shift<Member>> fails
 
   // Each time around, the chart is as it would be if its cutoff had got to `reached` tick by tick.
   proof nothing_ages_early(self, start, start)
-  while @ledgers.oldest_time() is some(time) and time <= cutoff {
+  while @store.oldest_time() is some(time) and time <= cutoff {
     invariant @now == old @now and start <= reached <= cutoff
     invariant @is_aged(old self, start, reached)
     decreases cutoff - reached
@@ -259,16 +259,16 @@ pub fn Chart.move_to(edit self, now: Int) -> ignorable List<Shift<Member>> fails
 // Removes a member and forgets its entries. Returns its total.
 pub fn Chart.remove(edit self, member: Member) -> ignorable Int? {
   claim result == (old self).score(member)
-  claim @lines(member).size == 0 and @differs_only_in(member, old self)
+  claim @entries_of(member).size == 0 and @differs_only_in(member, old self)
   claim identical(@totals.listing(), without_member((old @totals).listing(), member))
 
   @peak_size = max(@peak_size, @size())
-  @ledgers.remove(member)
+  @store.remove(member)
   total = @totals.remove(member)
 
   // A hash table doesn't shrink by itself. The removals that got it this empty share the cost.
   if @size() < @peak_size / 4 {
-    @ledgers.shrink_to_fit()
+    @store.shrink_to_fit()
     @peak_size = @size()
   }
 
@@ -295,7 +295,7 @@ pub fn Chart.rename(edit self, member: Member, new_name: Member) -> ignorable Bo
   }
 
   if not @totals.rename(member, new_name) { return false }
-  @ledgers.rename(member, new_name)
+  @store.rename(member, new_name)
   true
 }
 
@@ -309,8 +309,8 @@ fn Chart.drop_entries_at(edit self, time: Int) {
   for done, member in due {
     invariant @has_rules_of(old self) and @now == old @now
     invariant every other: Member {
-      lines = (old self).lines(other)
-      identical(@lines(other), if due[..done].has(other) { lines[1..] } else { lines })
+      entries = (old self).entries_of(other)
+      identical(@entries_of(other), if due[..done].has(other) { entries[1..] } else { entries })
     }
 
     invariant @ties_follow_change(old self)
@@ -328,12 +328,12 @@ fn Chart.drop_entries_at(edit self, time: Int) {
 }
 
 fn Chart.drop_oldest(edit self, member: Member) {
-  spec lines = (old self).lines(member)
-  claim lines.size == 0 or identical(@lines(member), lines[1..])
+  spec entries = (old self).entries_of(member)
+  claim entries.size == 0 or identical(@entries_of(member), entries[1..])
   claim @differs_only_in(member, old self) and @ties_follow_change(old self)
 
-  if @ledgers.line_count(member) > 1 {
-    total = @ledgers.drop_oldest(member)
+  if @store.entry_count(member) > 1 {
+    total = @store.drop_oldest(member)
     _ = @totals.submit(member, total) catch _ { never }
   } else {
     @remove(member)
@@ -342,17 +342,18 @@ fn Chart.drop_oldest(edit self, member: Member) {
 
 // The members that have an entry at this time or before it, in the order they're listed.
 fn Chart.due_by(self, time: Int) -> List<Member> {
-  claim every member: Member { result.has(member) == @ledgers.is_due(member, time) }
+  claim every member: Member { result.has(member) == @store.is_due(member, time) }
   claim @totals.are_in_order(result)
 
-  @totals.in_listed_order(@ledgers.due_by(time))
+  @totals.in_listed_order(@store.due_by(time))
 }
 
-fn Chart.entries_of(self, member: Member) -> List<Entry<Member>> {
+fn Chart.copy_entries_of(self, member: Member) -> List<Entry<Member>> {
   require @has(member)
   claim @are_entries_of(result, member)
 
-  @ledgers.all_of(member).map(line => Entry { member, amount: line.amount, time: line.time })
+  own = @store.copy_entries_of(member)
+  own.map(entry => Entry { member, amount: entry.amount, time: entry.time })
 }
 
 fn Chart.place(self, member: Member) -> Place? {
@@ -371,7 +372,9 @@ fn cutoff_at(now: Int, period: Period?) -> Int? { now.checked_sub(try period) }
 // The claims above are written in these terms, which are never compiled.
 
 // A member's entries, oldest first.
-internal spec fn Chart.lines(self, member: Member) -> [Line] { @ledgers.lines(member) }
+internal spec fn Chart.entries_of(self, member: Member) -> [LedgerEntry] {
+  @store.entries_of(member)
+}
 
 // An entry counts if its time is after this, which may be below any Int.
 internal spec fn Chart.cutoff(self) -> Int { exact_cutoff(@now, @period) }
@@ -382,7 +385,11 @@ spec fn exact_cutoff(now: Int, period: Period?) -> Int {
 
 spec fn Chart.refusal(self, member: Member, amount: Int, time: Int) -> Refusal? {
   if time > @now { return :after_now }
-  if time > @cutoff() and not has_room(@lines(member), amount, time) { :too_large } else { none }
+  if time > @cutoff() and not has_room(@entries_of(member), amount, time) {
+    :too_large
+  } else {
+    none
+  }
 }
 
 // The amount is among the member's entries, and their total was submitted as its latest score.
@@ -394,14 +401,14 @@ spec fn Chart.follows_recording(
   time: Int,
 ) -> Bool {
   total = @totals.score(member) else return false
-  is_with_amount(@lines(member), before.lines(member), amount, time)
+  is_with_amount(@entries_of(member), before.entries_of(member), amount, time)
     and @differs_only_in(member, before)
     and @totals.follows_submit(before.totals, member, total)
     and identical(@totals.listing(), before.totals.listing_after(member, total))
 }
 
 spec fn Chart.differs_only_in(self, member: Member, before: Chart<Member>) -> Bool {
-  @has_rules_of(before) and @now == before.now and @ledgers.differs_only_in(member, before.ledgers)
+  @has_rules_of(before) and @now == before.now and @store.differs_only_in(member, before.store)
 }
 
 internal spec fn Chart.has_rules_of(self, other: Chart<Member>) -> Bool {
@@ -415,7 +422,7 @@ internal spec fn Chart.is_like_swapped(self, other: Chart<Member>, a: Member, b:
     and @now == other.now
     and @totals.is_like_swapped(other.totals, a, b)
     and every member: Member {
-      identical(@lines(member), other.lines(swapped(member, a, b)))
+      identical(@entries_of(member), other.entries_of(swapped(member, a, b)))
     }
 }
 
@@ -425,10 +432,10 @@ internal spec fn Chart.is_like(self, other: Chart<Member>) -> Bool {
 }
 
 spec fn Chart.are_entries_of(self, entries: [Entry<Member>], member: Member) -> Bool {
-  entries.size == @lines(member).size and every i, line in @lines(member) {
+  entries.size == @entries_of(member).size and every i, entry in @entries_of(member) {
     entries[i].member == member
-      and entries[i].amount == line.amount
-      and entries[i].time == line.time
+      and entries[i].amount == entry.amount
+      and entries[i].time == entry.time
   }
 }
 
@@ -438,13 +445,13 @@ internal spec fn Chart.are_entries_above(self, entries: [Entry<Member>], count: 
     and (every member: Member {
       every time: Int {
         has_entry(entries, member, time)
-          == (has_time(@lines(member), time)
+          == (has_time(@entries_of(member), time)
             and any i in 0..count { @totals.listing()[i].0 == member })
       }
     })
     and (every entry in entries {
       has_entry(entries, entry.member, entry.time)
-        and entry.amount == sum_at(@lines(entry.member), entry.time)
+        and entry.amount == sum_at(@entries_of(entry.member), entry.time)
     })
     and every j in 0..entries.size {
       every i in 0..j {
@@ -470,7 +477,7 @@ spec fn Chart.is_at(self, member: Member, place: Place?) -> Bool {
 }
 
 spec fn Chart.has_none_due(self, time: Int) -> Bool {
-  every member: Member { not @ledgers.is_due(member, time) }
+  every member: Member { not @store.is_due(member, time) }
 }
 
 // In a tie, those who have kept their total since `before` are above those who haven't. Otherwise
@@ -492,15 +499,15 @@ internal spec fn Chart.ties_follow_change(self, before: Chart<Member>) -> Bool {
 internal spec fn Chart.is_aged(self, before: Chart<Member>, start: Int, end: Int) -> Bool {
   @has_rules_of(before)
     and (every member: Member {
-      identical(@lines(member), later_than(before.lines(member), end))
+      identical(@entries_of(member), later_than(before.entries_of(member), end))
     })
     and every member: Member {
       every other: Member {
-        if @lines(member).size > 0 and @lines(other).size > 0 {
+        if @entries_of(member).size > 0 and @entries_of(other).size > 0 {
           @totals.is_above(member, other) == ends_above(
             @better,
-            before.lines(member),
-            before.lines(other),
+            before.entries_of(member),
+            before.entries_of(other),
             before.totals.is_above(member, other),
             start,
             end,
@@ -514,8 +521,8 @@ internal spec fn Chart.is_aged(self, before: Chart<Member>, start: Int, end: Int
 // the one that kept its total over the last tick, and otherwise the one that was above just before.
 spec fn ends_above(
   better: Better,
-  own: [Line],
-  theirs: [Line],
+  own: [LedgerEntry],
+  theirs: [LedgerEntry],
   was_above: Bool,
   start: Int,
   end: Int,

@@ -6,8 +6,8 @@ import ./chart {
   swapped_charts_lose_alike, swapped_charts_record_alike, swapped_charts_rename_alike,
 }
 import ./ledger {
-  Line, has_time, later_sums_stay, later_than, oldest_line_leaves_first, part_has_room, sum_at,
-  total_of, totals_go_by_times,
+  LedgerEntry, has_time, later_sums_stay, later_than, oldest_entry_leaves_first, part_has_room,
+  sum_at, total_of, totals_go_by_times,
 }
 import ./standings {
   Better, Standings, Ties, like_standings_list_alike, next_row_goes_last, swapped,
@@ -284,15 +284,15 @@ fn total_is_what_was_accepted<Member: Key + Copy + Owned>(
   better: Better,
   member: Member,
   changes: [ChartChange<Member>],
-) -> (Chart<Member>, List<Line>) {
+) -> (Chart<Member>, List<LedgerEntry>) {
   claim if result.0.score(member) is some(total) {
     counting = later_than(result.1, result.0.cutoff())
     counting.size > 0 and total == total_of(counting)
   } else {
-    every line in result.1 { line.time <= result.0.cutoff() }
+    every entry in result.1 { entry.time <= result.0.cutoff() }
   }
 
-  var chart = Chart<Member>.new(period, now, ties, better), logs = Map<Member, List<Line>>()
+  var chart = Chart<Member>.new(period, now, ties, better), logs = Map<Member, List<LedgerEntry>>()
   for change in changes {
     invariant agrees_with_logs(chart, logs)
 
@@ -300,15 +300,15 @@ fn total_is_what_was_accepted<Member: Key + Copy + Owned>(
   }
 
   log = log_of(logs, member)
-  proof oldest_line_leaves_first(chart.lines(member), chart.cutoff())
-  proof totals_go_by_times(chart.lines(member), log, chart.cutoff())
-  prove every line in log { has_time(log, line.time) }
+  proof oldest_entry_leaves_first(chart.entries_of(member), chart.cutoff())
+  proof totals_go_by_times(chart.entries_of(member), log, chart.cutoff())
+  prove every entry in log { has_time(log, entry.time) }
   (chart, log)
 }
 
 fn apply_and_log<Member: Key + Copy + Owned>(
   edit chart: Chart<Member>,
-  edit logs: Map<Member, List<Line>>,
+  edit logs: Map<Member, List<LedgerEntry>>,
   change: ChartChange<Member>,
 ) {
   claim if agrees_with_logs(old chart, old logs) { agrees_with_logs(chart, logs) }
@@ -317,7 +317,7 @@ fn apply_and_log<Member: Key + Copy + Owned>(
   match change {
     :record(member, amount, time) | :report(member, amount, time) => {
       var log = log_of(logs, member)
-      log.push(Line { time, amount })
+      log.push(LedgerEntry { time, amount })
       logs[member] = log
     }
     :remove(member) => logs.swap_remove(member)
@@ -329,17 +329,20 @@ fn apply_and_log<Member: Key + Copy + Owned>(
       prove every member: Member {
         every time: Int {
           if time > chart.cutoff() {
-            sum_at(chart.lines(member), time) == sum_at((old chart).lines(member), time)
+            sum_at(chart.entries_of(member), time) == sum_at((old chart).entries_of(member), time)
           }
         }
       } by {
-        later_sums_stay((old chart).lines(member), chart.cutoff())
+        later_sums_stay((old chart).entries_of(member), chart.cutoff())
       }
     }
   }
 }
 
-fn log_of<Member: Key + Copy + Owned>(logs: Map<Member, List<Line>>, member: Member) -> List<Line> {
+fn log_of<Member: Key + Copy + Owned>(
+  logs: Map<Member, List<LedgerEntry>>,
+  member: Member,
+) -> List<LedgerEntry> {
   log = logs.get(member) else return []
   log
 }
@@ -347,13 +350,13 @@ fn log_of<Member: Key + Copy + Owned>(logs: Map<Member, List<Line>>, member: Mem
 // Within the period, each member has an entry for just the times in its log, with their sum.
 spec fn agrees_with_logs<Member: Key + Copy + Owned>(
   chart: Chart<Member>,
-  logs: Map<Member, List<Line>>,
+  logs: Map<Member, List<LedgerEntry>>,
 ) -> Bool {
   every member: Member {
     every time: Int {
       if time > chart.cutoff() {
-        has_time(chart.lines(member), time) == has_time(log_of(logs, member), time)
-          and sum_at(chart.lines(member), time) == sum_at(log_of(logs, member), time)
+        has_time(chart.entries_of(member), time) == has_time(log_of(logs, member), time)
+          and sum_at(chart.entries_of(member), time) == sum_at(log_of(logs, member), time)
       }
     }
   }
@@ -421,7 +424,7 @@ fn restored<Member: Key + Copy + Owned>(chart: Chart<Member>) -> Chart<Member> {
   for done, entry in entries {
     invariant twin.is_restored_up_to(chart, entries[..done])
 
-    proof part_has_room(twin.lines(entry.member), chart.lines(entry.member), entry.time)
+    proof part_has_room(twin.entries_of(entry.member), chart.entries_of(entry.member), entry.time)
     spec before = twin
     twin.record(entry.member, entry.amount, entry.time)
     proof next_entry_restores_more(chart, entries, done, before, twin)

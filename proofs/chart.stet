@@ -4,8 +4,8 @@ part of chart
 // While neither of two members loses an entry, their order stands.
 proof fn order_stands(
   better: Better,
-  own: [Line],
-  theirs: [Line],
+  own: [LedgerEntry],
+  theirs: [LedgerEntry],
   was_above: Bool,
   start: Int,
   end: Int,
@@ -18,10 +18,10 @@ proof fn order_stands(
   decreases end - start
 
   if start < end {
-    oldest_line_leaves_first(own, end)
-    oldest_line_leaves_first(own, end - 1)
-    oldest_line_leaves_first(theirs, end)
-    oldest_line_leaves_first(theirs, end - 1)
+    oldest_entry_leaves_first(own, end)
+    oldest_entry_leaves_first(own, end - 1)
+    oldest_entry_leaves_first(theirs, end)
+    oldest_entry_leaves_first(theirs, end - 1)
     order_stands(better, own, theirs, was_above, start, end - 1)
   }
 }
@@ -29,8 +29,8 @@ proof fn order_stands(
 // Two members' order at the end follows from their order and their entries at any time on the way.
 proof fn order_resumes(
   better: Better,
-  own: [Line],
-  theirs: [Line],
+  own: [LedgerEntry],
+  theirs: [LedgerEntry],
   was_above: Bool,
   start: Int,
   middle: Int,
@@ -65,24 +65,30 @@ internal proof fn nothing_ages_early<Member: Key + Copy + Owned>(
   claim chart.is_aged(chart, start, end)
 
   prove every member: Member {
-    identical(chart.lines(member), later_than(chart.lines(member), end))
+    identical(chart.entries_of(member), later_than(chart.entries_of(member), end))
   } by {
-    oldest_line_leaves_first(chart.lines(member), end)
+    oldest_entry_leaves_first(chart.entries_of(member), end)
   }
 
   prove every member: Member {
     every other: Member {
-      if chart.lines(member).size > 0 and chart.lines(other).size > 0 {
+      if chart.entries_of(member).size > 0 and chart.entries_of(other).size > 0 {
         is_above = chart.totals.is_above(member, other)
-        is_above
-          == ends_above(chart.better, chart.lines(member), chart.lines(other), is_above, start, end)
+        is_above == ends_above(
+          chart.better,
+          chart.entries_of(member),
+          chart.entries_of(other),
+          is_above,
+          start,
+          end,
+        )
       }
     }
   } by {
     order_stands(
       chart.better,
-      chart.lines(member),
-      chart.lines(other),
+      chart.entries_of(member),
+      chart.entries_of(other),
       chart.totals.is_above(member, other),
       start,
       end,
@@ -103,18 +109,18 @@ internal proof fn aging_adds_up<Member: Key + Copy + Owned>(
   claim third.is_aged(first, start, end)
 
   prove every member: Member {
-    identical(third.lines(member), later_than(first.lines(member), end))
+    identical(third.entries_of(member), later_than(first.entries_of(member), end))
   } by {
-    later_cutoff_decides(first.lines(member), middle, end)
+    later_cutoff_decides(first.entries_of(member), middle, end)
   }
 
   prove every member: Member {
     every other: Member {
-      if third.lines(member).size > 0 and third.lines(other).size > 0 {
+      if third.entries_of(member).size > 0 and third.entries_of(other).size > 0 {
         third.totals.is_above(member, other) == ends_above(
           first.better,
-          first.lines(member),
-          first.lines(other),
+          first.entries_of(member),
+          first.entries_of(other),
           first.totals.is_above(member, other),
           start,
           end,
@@ -124,8 +130,8 @@ internal proof fn aging_adds_up<Member: Key + Copy + Owned>(
   } by {
     order_resumes(
       first.better,
-      first.lines(member),
-      first.lines(other),
+      first.entries_of(member),
+      first.entries_of(other),
       first.totals.is_above(member, other),
       start,
       middle,
@@ -158,21 +164,21 @@ proof fn one_tick_ages<Member: Key + Copy + Owned>(
     and chart.has_rules_of(before)
     and chart.ties_follow_change(before)
   require every member: Member {
-    lines = before.lines(member)
+    entries = before.entries_of(member)
     identical(
-      chart.lines(member),
-      if before.ledgers.is_due(member, time) { lines[1..] } else { lines },
+      chart.entries_of(member),
+      if before.store.is_due(member, time) { entries[1..] } else { entries },
     )
   }
 
   claim chart.is_aged(before, time - 1, time)
 
   prove every member: Member {
-    identical(before.lines(member), later_than(before.lines(member), time - 1))
-      and identical(chart.lines(member), later_than(before.lines(member), time))
+    identical(before.entries_of(member), later_than(before.entries_of(member), time - 1))
+      and identical(chart.entries_of(member), later_than(before.entries_of(member), time))
   } by {
-    oldest_line_leaves_first(before.lines(member), time - 1)
-    oldest_line_leaves_first(before.lines(member), time)
+    oldest_entry_leaves_first(before.entries_of(member), time - 1)
+    oldest_entry_leaves_first(before.entries_of(member), time)
   }
 }
 
@@ -187,14 +193,14 @@ proof fn next_members_entries_go_last<Member: Key + Copy + Owned>(
   claim chart.are_entries_above(entries + own, done + 1)
 
   next = chart.totals.listing()[done].0
-  line_is_its_times_sum(chart.lines(next))
+  entry_is_its_times_sum(chart.entries_of(next))
   prove every entry in entries {
     entry.member != next and chart.totals.is_above(entry.member, next)
   }
 
   prove every member: Member {
     every time: Int {
-      has_entry(own, member, time) == (member == next and has_time(chart.lines(next), time))
+      has_entry(own, member, time) == (member == next and has_time(chart.entries_of(next), time))
     }
   }
 
@@ -214,10 +220,10 @@ internal spec fn Chart.is_restored_up_to(
 ) -> Bool {
   @has_rules_of(chart)
     and @now == chart.now
-    and (every member: Member { is_part_of(@lines(member), chart.lines(member)) })
+    and (every member: Member { is_part_of(@entries_of(member), chart.entries_of(member)) })
     and (every member: Member {
       every time: Int {
-        has_time(@lines(member), time) == has_entry(entries, member, time)
+        has_time(@entries_of(member), time) == has_entry(entries, member, time)
       }
     })
     and every member: Member {
@@ -247,9 +253,9 @@ internal proof fn next_entry_restores_more<Member: Key + Copy + Owned>(
   claim twin.is_restored_up_to(chart, entries[..done + 1])
 
   next = entries[done]
-  prove not has_time(before.lines(next.member), next.time)
+  prove not has_time(before.entries_of(next.member), next.time)
   prove every other: Member {
-    before.lines(other).size == 0
+    before.entries_of(other).size == 0
       or other == next.member
       or chart.totals.is_above(other, next.member)
   }
@@ -264,12 +270,12 @@ internal proof fn all_entries_restore_it<Member: Key + Copy + Owned>(
   claim chart.is_like(twin)
 
   prove every member: Member {
-    chart.lines(member).size == 0
+    chart.entries_of(member).size == 0
       or any i in 0..chart.size() { chart.totals.listing()[i].0 == member }
   }
 
-  prove every member: Member { identical(chart.lines(member), twin.lines(member)) } by {
-    mutual_parts_are_identical(chart.lines(member), twin.lines(member))
+  prove every member: Member { identical(chart.entries_of(member), twin.entries_of(member)) } by {
+    mutual_parts_are_identical(chart.entries_of(member), twin.entries_of(member))
   }
 
   prove every name: Member { chart.is_like_swapped(twin, name, name) } by {
@@ -328,7 +334,7 @@ internal proof fn swapped_charts_record_alike<Member: Key + Copy + Owned>(
   require twin_after.follows_recording(twin, swapped(member, a, b), amount, time)
   claim after.is_like_swapped(twin_after, a, b)
 
-  mutual_parts_are_identical(after.lines(member), twin_after.lines(swapped(member, a, b)))
+  mutual_parts_are_identical(after.entries_of(member), twin_after.entries_of(swapped(member, a, b)))
   if after.score(member) is some(total) {
     swapped_standings_update_alike(chart.totals, twin.totals, a, b, member, total)
   }
@@ -348,7 +354,7 @@ internal proof fn swapped_charts_age_alike<Member: Key + Copy + Owned>(
   claim aged.is_like_swapped(aged_twin, a, b)
 
   prove every member: Member {
-    identical(aged.lines(member), aged_twin.lines(swapped(member, a, b)))
+    identical(aged.entries_of(member), aged_twin.entries_of(swapped(member, a, b)))
   }
 
   swapped_standings_order_alike(chart.totals, twin.totals, a, b)
@@ -370,7 +376,7 @@ internal proof fn swapped_charts_rename_alike<Member: Key + Copy + Owned>(
   claim after.is_like_swapped(twin_after, a, b)
 
   prove every name: Member {
-    identical(after.lines(name), chart.lines(swapped(name, member, new_name)))
+    identical(after.entries_of(name), chart.entries_of(swapped(name, member, new_name)))
   }
 }
 
