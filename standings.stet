@@ -132,14 +132,14 @@ pub fn Standings.rank(self, member: Member) -> Int? {
     @marks.get(member) is some(mark) and rank == @true_rank(mark)
   }
 
-  // However ties are ranked, nobody gets a better rank without being ahead, or the other way round.
+  // However ties are ranked, a member has a smaller rank than just those that it outranks.
   claim if result is some(rank) {
     every other, theirs in @marks { (rank < @true_rank(theirs)) == @outranks(member, other) }
   }
 
   mark = try @marks.get(member)
   prove every _, theirs in @marks {
-    (@true_rank(mark) < @true_rank(theirs)) == @is_ahead(mark, theirs)
+    (@true_rank(mark) < @true_rank(theirs)) == @mark_outranks(mark, theirs)
   } by {
     ranks_follow_order(self, mark, theirs)
   }
@@ -493,16 +493,16 @@ fn Standings.crossed(
   claim every other: Member {
     result.0.has(other)
       == (@marks.get(other) is some(theirs)
-        and @is_ahead(mark, theirs)
-        and not (old_mark is some(was) and @is_ahead(was, theirs)))
+        and @mark_outranks(mark, theirs)
+        and not (old_mark is some(was) and @mark_outranks(was, theirs)))
   }
 
   claim every other: Member {
     result.1.has(other)
       == (@marks.get(other) is some(theirs)
-        and @is_ahead(theirs, mark)
+        and @mark_outranks(theirs, mark)
         and old_mark is some(was)
-        and not @is_ahead(theirs, was))
+        and not @mark_outranks(theirs, was))
   }
 
   claim has_no_repeats(result.0) and has_no_repeats(result.1)
@@ -513,20 +513,20 @@ fn Standings.crossed(
   (were_ahead, were_not_behind) = @bounds_of(was)
   prove every i, slot in @slots() {
     @marks.get(slot.member) is some(theirs)
-      and @is_ahead(mark, theirs) == (i >= not_behind)
-      and @is_ahead(was, theirs) == (i >= were_not_behind)
-      and @is_ahead(theirs, mark) == (i < ahead)
-      and @is_ahead(theirs, was) == (i < were_ahead)
+      and @mark_outranks(mark, theirs) == (i >= not_behind)
+      and @mark_outranks(was, theirs) == (i >= were_not_behind)
+      and @mark_outranks(theirs, mark) == (i < ahead)
+      and @mark_outranks(theirs, was) == (i < were_ahead)
   }
 
   (@members(not_behind, were_not_behind), @members(were_ahead, ahead))
 }
 
-// Returns how many members are ahead of a mark, and how many are ahead of it or level with it.
+// Returns how many members outrank a mark, and how many it doesn't outrank.
 fn Standings.bounds_of(self, mark: Mark<Score>) -> (Size, Size) {
   require is_comparable(mark.score)
-  claim splits_at(@slots(), result.0, slot => @is_ahead(slot.mark, mark))
-  claim splits_at(@slots(), result.1, slot => not @is_ahead(mark, slot.mark))
+  claim splits_at(@slots(), result.0, slot => @mark_outranks(slot.mark, mark))
+  claim splits_at(@slots(), result.1, slot => not @mark_outranks(mark, slot.mark))
 
   if @ties != :first_come {
     return (@count_better(mark.score), @count_as_good(mark.score))
@@ -534,7 +534,7 @@ fn Standings.bounds_of(self, mark: Mark<Score>) -> (Size, Size) {
 
   (
     @better.position_for(mark, @order),
-    @order.partition_point(slot => not @better.lists_above(mark, slot.mark)),
+    @order.partition_point(slot => not @better.puts_mark_above(mark, slot.mark)),
   )
 }
 
@@ -610,7 +610,8 @@ fn Better.prefers<Score: Ordered>(self, score: Score, other: Score) -> Bool {
   }
 }
 
-fn Better.lists_above<Score: Ordered>(self, mark: Mark<Score>, other: Mark<Score>) -> Bool {
+// This is to `mark_is_above` as `prefers` is to `beats`: the code that works it out.
+fn Better.puts_mark_above<Score: Ordered>(self, mark: Mark<Score>, other: Mark<Score>) -> Bool {
   if are_equal(mark.score, other.score) {
     mark.arrival < other.arrival
   } else {
@@ -626,10 +627,10 @@ fn Better.position_for<Member: Owned, Score: Ordered + Owned>(
 ) -> Size {
   require is_comparable(mark.score)
   claim if is_best_first(self, order.items()) {
-    splits_at(order.items(), result, slot => is_listed_above(self, slot.mark, mark))
+    splits_at(order.items(), result, slot => mark_is_above(self, slot.mark, mark))
   }
 
-  order.partition_point(slot => @lists_above(slot.mark, mark))
+  order.partition_point(slot => @puts_mark_above(slot.mark, mark))
 }
 
 // Returns where a score is among the levels, or would be.
@@ -726,7 +727,8 @@ spec fn draws<Score: Ordered>(score: Score, other: Score) -> Bool {
   score == other
 }
 
-spec fn is_listed_above<Score: Ordered>(
+// To be *above* is to come earlier in the listing, so of any two members, one is above the other.
+spec fn mark_is_above<Score: Ordered>(
   better: Better,
   mark: Mark<Score>,
   other: Mark<Score>,
@@ -735,12 +737,36 @@ spec fn is_listed_above<Score: Ordered>(
     or (draws(mark.score, other.score) and mark.arrival < other.arrival)
 }
 
+// The same, of two members. It's false unless both are listed.
+internal spec fn Standings.is_above(self, member: Member, other: Member) -> Bool {
+  @marks.get(member) is some(upper)
+    and @marks.get(other) is some(lower)
+    and mark_is_above(@better, upper, lower)
+}
+
+// To *outrank* is to have a better rank. That's the same as being above, except that where ranks
+// are shared, nobody in a tie outranks another.
+spec fn Standings.mark_outranks(self, mark: Mark<Score>, other: Mark<Score>) -> Bool {
+  if @ties == :first_come {
+    mark_is_above(@better, mark, other)
+  } else {
+    beats(@better, mark.score, other.score)
+  }
+}
+
+// The same, of two members. It's false unless both are listed.
+spec fn Standings.outranks(self, member: Member, other: Member) -> Bool {
+  @marks.get(member) is some(own)
+    and @marks.get(other) is some(theirs)
+    and @mark_outranks(own, theirs)
+}
+
 spec fn is_best_first<Member, Score: Ordered>(
   better: Better,
   slots: [Slot<Member, Score>],
 ) -> Bool {
   every j in 0..slots.size {
-    every i in 0..j { is_listed_above(better, slots[i].mark, slots[j].mark) }
+    every i in 0..j { mark_is_above(better, slots[i].mark, slots[j].mark) }
   }
 }
 
@@ -795,7 +821,7 @@ spec fn Standings.true_rank(self, mark: Mark<Score>) -> Int {
   1 + match @ties {
     :shared_with_gaps => @slots().count(other => beats(@better, other.mark.score, mark.score))
     :shared_without_gaps => @levels.items().count(level => beats(@better, level, mark.score))
-    :first_come => @slots().count(other => is_listed_above(@better, other.mark, mark))
+    :first_come => @slots().count(other => mark_is_above(@better, other.mark, mark))
   }
 }
 
@@ -815,15 +841,9 @@ internal spec fn Standings.are_in_order(self, members: [Member]) -> Bool {
     every i in 0..j {
       @marks.get(members[i]) is some(upper)
         and @marks.get(members[j]) is some(lower)
-        and is_listed_above(@better, upper, lower)
+        and mark_is_above(@better, upper, lower)
     }
   }
-}
-
-internal spec fn Standings.is_above(self, member: Member, other: Member) -> Bool {
-  @marks.get(member) is some(upper)
-    and @marks.get(other) is some(lower)
-    and is_listed_above(@better, upper, lower)
 }
 
 spec fn Standings.would_count(self, member: Member, score: Score) -> Bool {
@@ -843,18 +863,6 @@ internal spec fn Standings.follows_submit(
   identical(mark.score, score)
     and @differs_only_in(member, before)
     and every slot in before.slots() { slot.mark.arrival < mark.arrival }
-}
-
-spec fn Standings.is_ahead(self, mark: Mark<Score>, other: Mark<Score>) -> Bool {
-  if @ties == :first_come {
-    is_listed_above(@better, mark, other)
-  } else {
-    beats(@better, mark.score, other.score)
-  }
-}
-
-spec fn Standings.outranks(self, member: Member, other: Member) -> Bool {
-  @marks.get(member) is some(own) and @marks.get(other) is some(theirs) and @is_ahead(own, theirs)
 }
 
 spec fn Standings.differs_only_in(self, member: Member, before: Standings<Member, Score>) -> Bool {

@@ -128,7 +128,7 @@ proof fn held_beside_or_nowhere<Member, Score: Ordered>(
   mark: Mark<Score>,
 ) {
   require is_best_first(better, slots)
-  require splits_at(slots, position, slot => is_listed_above(better, slot.mark, mark))
+  require splits_at(slots, position, slot => mark_is_above(better, slot.mark, mark))
   require position == 0 or not draws(slots[position - 1].mark.score, mark.score)
   require position == slots.size or not draws(slots[position].mark.score, mark.score)
   claim every slot in slots { not draws(slot.mark.score, mark.score) }
@@ -154,11 +154,7 @@ proof fn rank_follows_from_above<Member: Key + Copy + Owned, Score: Ordered + Co
     }
 
   if board.ties == :first_come {
-    prove splits_at(
-      board.slots(),
-      position,
-      other => is_listed_above(board.better, other.mark, mark),
-    )
+    prove splits_at(board.slots(), position, other => mark_is_above(board.better, other.mark, mark))
   } else if not draws(above.score, mark.score) {
     if board.ties == :shared_with_gaps {
       prove splits_at(
@@ -183,7 +179,7 @@ proof fn ranks_follow_order<Member: Key + Copy + Owned, Score: Ordered + Copy + 
 ) {
   require any slot in board.slots() { identical(slot.mark, mark) }
   require draws(other.score, other.score)
-  claim if board.is_ahead(mark, other) {
+  claim if board.mark_outranks(mark, other) {
     board.true_rank(mark) < board.true_rank(other)
   } else {
     board.true_rank(mark) >= board.true_rank(other)
@@ -208,8 +204,8 @@ proof fn ranks_follow_order<Member: Key + Copy + Owned, Score: Ordered + Copy + 
   } else {
     counts_compare(
       board.slots(),
-      slot => is_listed_above(better, slot.mark, mark),
-      slot => is_listed_above(better, slot.mark, other),
+      slot => mark_is_above(better, slot.mark, mark),
+      slot => mark_is_above(better, slot.mark, other),
     )
   }
 }
@@ -356,7 +352,7 @@ proof fn first_rank_is_one<Member: Key + Copy + Owned, Score: Ordered + Copy + O
 
   // No score beats the first one's.
   prove splits_at(board.slots(), 0, other => beats(board.better, other.mark.score, mark.score))
-  prove splits_at(board.slots(), 0, other => is_listed_above(board.better, other.mark, mark))
+  prove splits_at(board.slots(), 0, other => mark_is_above(board.better, other.mark, mark))
   if board.ties == :shared_without_gaps {
     prove splits_at(board.levels.items(), 0, level => beats(board.better, level, mark.score))
   }
