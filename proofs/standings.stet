@@ -1,4 +1,4 @@
-// Lemmas that help the prover. The claims that they support are in standings.stet.
+// Lemmas that help the prover. The claims that they support are in standings.stet and parts/.
 part of standings
 
 // A user's release may have to repeat these first lemmas for a deeply nested score, item by item.
