@@ -5,7 +5,7 @@ pub module
 
 import ./sequence { Sequence }
 
-part parts/edits, parts/searches, parts/terms, proofs/standings
+part parts/edits, parts/levels, parts/searches, parts/terms, proofs/standings
 
 // Which of a member's scores counts.
 pub type Keep = latest | best
@@ -350,20 +350,11 @@ pub fn Standings.rename(edit self, member: Member, new_name: Member) -> ignorabl
 
   mark = @marks.swap_remove(member) else never
   position = @better.position_for(mark, @order)
-  prove position < @order.size and identical(@order.items()[position], Slot { member, mark })
-  proof slot_goes_with_mark(@better, @order.items(), old @marks, position, @marks)
+  proof taking_out_keeps_step(old self, member, position, @marks)
   _ = @order.remove(position)
-  spec others = @order.items()
-  spec their_marks = @marks
   @order.insert(position, Slot { member: new_name, mark })
   @marks[new_name] = mark
-  proof slot_comes_with_mark(others, their_marks, position, @order.items()[position], @marks)
-  prove lists_exactly(@order.items(), @marks)
-  prove every i, slot in (old self).slots() {
-    @order.items()[i].member == swapped(slot.member, member, new_name)
-      and identical(@order.items()[i].mark, slot.mark)
-  }
-
+  proof renaming_keeps_step(old self, member, new_name, position, @order.items(), @marks)
   proof swapped_standings_answer_alike(old self, self, member, new_name)
   true
 }

@@ -126,6 +126,25 @@ spec fn is_best_first<Member, Score: Ordered>(
   }
 }
 
+// The slots are in order, and the mark would be listed at `position` among them.
+spec fn belongs_at<Member, Score: Ordered>(
+  better: Better,
+  slots: [Slot<Member, Score>],
+  position: Int,
+  mark: Mark<Score>,
+) -> Bool {
+  is_best_first(better, slots)
+    and splits_at(slots, position, slot => mark_is_above(better, slot.mark, mark))
+}
+
+spec fn with_slot<Member, Score>(
+  slots: [Slot<Member, Score>],
+  position: Int,
+  slot: Slot<Member, Score>,
+) -> [Slot<Member, Score>] {
+  slots[..position] + [slot] + slots[position..]
+}
+
 // Each slot has its member's mark, and each member has a slot.
 spec fn lists_exactly<Member: Key, Score>(
   slots: [Slot<Member, Score>],

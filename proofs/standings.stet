@@ -127,8 +127,7 @@ proof fn held_beside_or_nowhere<Member, Score: Ordered>(
   position: Int,
   mark: Mark<Score>,
 ) {
-  require is_best_first(better, slots)
-  require splits_at(slots, position, slot => mark_is_above(better, slot.mark, mark))
+  require belongs_at(better, slots, position, mark)
   require position == 0 or not draws(slots[position - 1].mark.score, mark.score)
   require position == slots.size or not draws(slots[position].mark.score, mark.score)
   claim every slot in slots { not draws(slot.mark.score, mark.score) }
@@ -235,7 +234,7 @@ proof fn levels_after_arrival<Member, Score: Ordered>(
   require draws(slot.mark.score, slot.mark.score)
 
   spec score = slot.mark.score
-  spec all = slots[..position] + [slot] + slots[position..]
+  spec all = with_slot(slots, position, slot)
   claim if any other in slots { draws(other.mark.score, score) } {
     are_levels_of(better, levels, all)
   } else {
@@ -251,14 +250,16 @@ proof fn levels_after_arrival<Member, Score: Ordered>(
 proof fn levels_after_removal<Member, Score: Ordered>(
   better: Better,
   levels: [Score],
-  slots: [Slot<Member, Score>],
+  rest: [Slot<Member, Score>],
   position: Int,
+  slot: Slot<Member, Score>,
 ) {
-  require 0 <= position < slots.size and are_levels_of(better, levels, slots)
+  require 0 <= position <= rest.size
+    and are_levels_of(better, levels, with_slot(rest, position, slot))
 
-  spec score = slots[position].mark.score
-  spec rest = slots.without(position)
-  claim if any slot in rest { draws(slot.mark.score, score) } {
+  spec score = slot.mark.score
+  claim any level in levels { draws(score, level) }
+  claim if any other in rest { draws(other.mark.score, score) } {
     are_levels_of(better, levels, rest)
   } else {
     every at, level in levels {
@@ -266,7 +267,9 @@ proof fn levels_after_removal<Member, Score: Ordered>(
     }
   }
 
-  if not rest.any(slot => draws(slot.mark.score, score)) {
+  slots = with_slot(rest, position, slot)
+  prove identical(slots[position], slot) and identical(slots.without(position), rest)
+  if not rest.any(other => draws(other.mark.score, score)) {
     prove every at, level in levels {
       if draws(level, score) { are_levels_of(better, levels.without(at), rest) }
     } by {
@@ -340,6 +343,92 @@ proof fn slot_comes_with_mark<Member: Key, Score>(
 
   spec all = slots[..position] + [slot] + slots[position..]
   claim lists_exactly(all, all_marks)
+}
+
+// This and the next two have the steps of `take_out`, `add` and `rename`. Each is given the
+// standings as they were before the call.
+proof fn taking_out_keeps_step<Member: Key + Copy + Owned, Score: Ordered + Copy + Owned>(
+  board: Standings<Member, Score>,
+  member: Member,
+  position: Int,
+  marks_left: Map<Member, Mark<Score>>,
+) {
+  require board.marks.get(member) is some(mark)
+    and belongs_at(board.better, board.slots(), position, mark)
+  require not marks_left.has(member)
+  require every other: Member {
+    other == member or identical(marks_left.get(other), board.marks.get(other))
+  }
+
+  spec slot = Slot { member, mark: board.marks[member] }
+  spec rest = board.slots().without(position)
+  claim position < board.size() and identical(board.slots()[position], slot)
+  claim belongs_at(board.better, rest, position, slot.mark)
+  claim identical(with_slot(rest, position, slot), board.slots())
+  claim lists_exactly(rest, marks_left)
+  claim identical(
+    without_member(board.listing(), member),
+    rest.map(left => (left.member, left.mark.score)),
+  )
+
+  prove position < board.size() and identical(board.slots()[position], slot)
+  row_goes_with_slot(board, position)
+  slot_goes_with_mark(board.better, board.slots(), board.marks, position, marks_left)
+}
+
+proof fn adding_keeps_step<Member: Key + Copy + Owned, Score: Ordered + Copy + Owned>(
+  board: Standings<Member, Score>,
+  position: Int,
+  slot: Slot<Member, Score>,
+  all_marks: Map<Member, Mark<Score>>,
+) {
+  require belongs_at(board.better, board.slots(), position, slot.mark)
+  require draws(slot.mark.score, slot.mark.score) and slot.mark.arrival == board.next_arrival
+  require not board.marks.has(slot.member)
+    and identical(all_marks.get(slot.member), some(slot.mark))
+  require every other: Member {
+    other == slot.member or identical(all_marks.get(other), board.marks.get(other))
+  }
+
+  claim lists_exactly(with_slot(board.slots(), position, slot), all_marks)
+  claim splits_at(
+    board.listing(),
+    position,
+    ((_, held)) => not beats(board.better, slot.mark.score, held),
+  )
+
+  slot_comes_with_mark(board.slots(), board.marks, position, slot, all_marks)
+}
+
+proof fn renaming_keeps_step<Member: Key + Copy + Owned, Score: Ordered + Copy + Owned>(
+  board: Standings<Member, Score>,
+  member: Member,
+  new_name: Member,
+  position: Int,
+  slots: [Slot<Member, Score>],
+  marks: Map<Member, Mark<Score>>,
+) {
+  require 0 <= position < board.size() and board.slots()[position].member == member
+  require not board.marks.has(new_name)
+  require identical(slots, with_slot(board.slots().without(position), position, Slot {
+    member: new_name,
+    mark: board.slots()[position].mark,
+  }))
+
+  require every name: Member {
+    identical(marks.get(name), board.marks.get(swapped(name, member, new_name)))
+  }
+
+  claim lists_exactly(slots, marks)
+  claim every i, slot in board.slots() {
+    slots[i].member == swapped(slot.member, member, new_name)
+      and identical(slots[i].mark, slot.mark)
+  }
+
+  prove every i, slot in board.slots() {
+    slots[i].member == swapped(slot.member, member, new_name)
+      and identical(slots[i].mark, slot.mark)
+  }
 }
 
 proof fn first_rank_is_one<Member: Key + Copy + Owned, Score: Ordered + Copy + Owned>(
