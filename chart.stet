@@ -56,8 +56,6 @@ pub type Chart<Member: Key + Copy + Owned> {
   store: EntryStore<Member>,
   // Any Int can be compared, so these never fail with Incomparable.
   totals: Standings<Member, Int>,
-  // The most members that a removal has found since the store's hash table was last shrunk.
-  peak_size: Size = 0,
 }
   claim @totals.keep == :latest and @totals.ties == @ties and @totals.better == @better
   // A member is listed exactly while it has an entry, and its score is their total.
@@ -262,17 +260,8 @@ pub fn Chart.remove(edit self, member: Member) -> ignorable Int? {
   claim @entries_of(member).size == 0 and @differs_only_in(member, old self)
   claim identical(@totals.listing(), without_member((old @totals).listing(), member))
 
-  @peak_size = max(@peak_size, @size())
   @store.remove(member)
-  total = @totals.remove(member)
-
-  // A hash table doesn't shrink by itself. The removals that got it this empty share the cost.
-  if @size() < @peak_size / 4 {
-    @store.shrink_to_fit()
-    @peak_size = @size()
-  }
-
-  total
+  @totals.remove(member)
 }
 
 // Gives a member a new name. It keeps its entries and its place. Returns whether it was renamed,

@@ -3,11 +3,13 @@
 import ./ledger {
   Ledger, LedgerEntry, has_room, has_time, is_oldest_first, is_with_amount, total_of, volume_of,
 }
+import ./shrinker { Shrinker }
 import ./standings { Standings, has_no_repeats, swapped }
 
 pub type EntryStore<Member: Key + Copy + Owned> {
   // A member only has a ledger while there's an entry in it.
   by_member: Map<Member, Ledger>,
+  shrinker: Shrinker,
   // A queue of the members, each scored by the time of its oldest entry.
   oldest: Standings<Member, Int>,
 }
@@ -23,7 +25,11 @@ pub type EntryStore<Member: Key + Copy + Owned> {
 pub fn EntryStore.new() -> EntryStore<Member> {
   claim every member: Member { result.entries_of(member).size == 0 }
 
-  EntryStore { by_member: Map(), oldest: Standings.new(:latest, :first_come, :lower) }
+  EntryStore {
+    by_member: Map(),
+    shrinker: Shrinker.new(),
+    oldest: Standings.new(:latest, :first_come, :lower),
+  }
 }
 
 pub fn EntryStore.entry_count(self, member: Member) -> Size {
@@ -106,7 +112,8 @@ pub fn EntryStore.drop_oldest(edit self, member: Member) -> Int {
 pub fn EntryStore.remove(edit self, member: Member) {
   claim @entries_of(member).size == 0 and @differs_only_in(member, old self)
 
-  @by_member.swap_remove(member)
+  if @by_member.swap_remove(member) is none { return }
+  @shrinker.after_removal(edit @by_member)
   @oldest.remove(member)
 }
 
@@ -120,14 +127,6 @@ pub fn EntryStore.rename(edit self, member: Member, new_name: Member) {
   ledger = @by_member.swap_remove(member) else never
   @by_member[new_name] = ledger
   _ = @oldest.rename(member, new_name) catch _ { never }
-}
-
-pub fn EntryStore.shrink_to_fit(edit self) {
-  claim every member: Member {
-    identical(@entries_of(member), (old self).entries_of(member))
-  }
-
-  @by_member.shrink_to_fit()
 }
 
 // The claims here and in a chart are written in these terms, which are never compiled.

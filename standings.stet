@@ -4,6 +4,7 @@
 pub module
 
 import ./sequence { Sequence }
+import ./shrinker { Shrinker }
 
 part parts/edits, parts/levels, parts/searches, parts/terms, proofs/standings
 
@@ -65,12 +66,11 @@ pub type Standings<Member: Key + Copy + Owned, Score: Ordered + Copy + Owned> {
   pub readonly ties: Ties,
   pub readonly better: Better,
   marks: Map<Member, Mark<Score>>,
+  shrinker: Shrinker,
   order: Sequence<Slot<Member, Score>>,
   // The different scores that are held, best first. Only ranking without gaps fills it.
   levels: Sequence<Score>,
   next_arrival: Int,
-  // The most members that a removal has found since the hash table was last shrunk.
-  peak_size: Size = 0,
 }
   claim is_best_first(@better, @order.items())
   claim lists_exactly(@order.items(), @marks)
@@ -95,6 +95,7 @@ pub fn Standings.new(
     ties,
     better,
     marks: Map(),
+    shrinker: Shrinker.new(),
     order: Sequence.new(),
     levels: Sequence.new(),
     next_arrival: 0,
@@ -313,15 +314,8 @@ pub fn Standings.remove(edit self, member: Member) -> ignorable Score? {
   claim identical(@listing(), without_member((old self).listing(), member))
   claim @next_arrival == old @next_arrival
 
-  @peak_size = max(@peak_size, @size())
-  score = @take_out(member)
-
-  // A hash table doesn't shrink by itself. The removals that got it this empty share the cost.
-  if @size() < @peak_size / 4 {
-    @marks.shrink_to_fit()
-    @peak_size = @size()
-  }
-
+  score = try @take_out(member)
+  @shrinker.after_removal(edit @marks)
   score
 }
 
