@@ -167,9 +167,7 @@ pub fn Chart.record(edit self, member: Member, amount: Int, time: Int) -> ignora
     identical(self, old self)
   }
 
-  if time > @now { fail :after_now }
-  if @is_too_old(time) { return false }
-  total = @store.add(member, amount, time) else fail :too_large
+  total = add_entry(edit @store, @now, @period, member, amount, time) else return false
   _ = @totals.submit(member, total) catch _ { never }
   true
 }
@@ -191,9 +189,7 @@ pub fn Chart.record_and_report(edit self, member: Member, amount: Int, time: Int
     identical(self, old self)
   }
 
-  if time > @now { fail :after_now }
-  if @is_too_old(time) { return none }
-  total = @store.add(member, amount, time) else fail :too_large
+  total = try add_entry(edit @store, @now, @period, member, amount, time)
   @totals.submit_and_report(member, total) catch _ { never }
 }
 
@@ -288,6 +284,23 @@ pub fn Chart.rename(edit self, member: Member, new_name: Member) -> ignorable Bo
   true
 }
 
+// Checks a recording, and stores it. Returns the member's new total, or none if the time is too
+// old. The order of the checks is a rule, as NOTES.md says. This isn't a method, since the chart's
+// claims don't hold until the caller has submitted that total.
+fn add_entry<Member: Key + Copy + Owned>(
+  edit store: EntryStore<Member>,
+  now: Int,
+  period: Period?,
+  member: Member,
+  amount: Int,
+  time: Int,
+) -> Int? fails Refusal {
+  if time > now { fail :after_now }
+  if cutoff_at(now, period) is some(cutoff) and time <= cutoff { return none }
+  total = store.add(member, amount, time) else fail :too_large
+  total
+}
+
 // Drops the entries of the oldest time. It goes in the listing's order, so that members who get to
 // a total together stay in the order that they had.
 fn Chart.drop_entries_at(edit self, time: Int) {
@@ -349,10 +362,6 @@ fn Chart.place(self, member: Member) -> Place? {
   claim @is_at(member, result)
 
   Place { rank: try @rank(member), total: try @score(member) }
-}
-
-fn Chart.is_too_old(self, time: Int) -> Bool {
-  cutoff_at(@now, @period) is some(cutoff) and time <= cutoff
 }
 
 // The latest time that's too old to count, or none if no Int is that old.
