@@ -2,22 +2,25 @@
 // without gaps is a position among them.
 //
 // These are called partway through a change, while the standings' own claims don't hold. So they
-// take just the fields that they need, and the first two are `inline`, to be proved at each call.
+// take just the fields that they need.
 part of standings
 
 // Gives a level to a slot that's about to go in at `position`, unless its score has one.
-inline fn Better.add_level<Member: Owned, Score: Ordered + Copy + Owned>(
+fn Better.add_level<Member: Owned, Score: Ordered + Copy + Owned>(
   self,
   edit levels: Sequence<Score>,
   order: Sequence<Slot<Member, Score>>,
   position: Size,
   slot: Slot<Member, Score>,
 ) {
+  require position <= order.size
+
   level = @own_level(levels, order, position, slot) else return
   levels.insert(level, slot.mark.score)
 }
 
 // Drops the level of a slot that was just taken from `position`, unless its score is still held.
+// It's `inline` because only its caller knows that the level exists.
 inline fn Better.drop_level<Member: Owned, Score: Ordered + Copy + Owned>(
   self,
   edit levels: Sequence<Score>,
@@ -38,21 +41,17 @@ fn Better.own_level<Member: Owned, Score: Ordered + Owned>(
   position: Size,
   slot: Slot<Member, Score>,
 ) -> Size? {
-  require position <= order.size and is_comparable(slot.mark.score)
+  require position <= order.size
   spec belongs = belongs_at(self, order.items(), position, slot.mark)
   spec all = with_slot(order.items(), position, slot)
   spec is_coming = belongs and are_levels_of(self, levels.items(), order.items())
   spec is_going = belongs and are_levels_of(self, levels.items(), all)
+  claim if result is some(at) { at <= levels.size }
 
   // Adding or dropping that level, if there is one, brings the levels back in step.
   claim if is_coming {
     if result is some(at) {
-      at <= levels.size
-        and are_levels_of(
-          self,
-          levels.items()[..at] + [slot.mark.score] + levels.items()[at..],
-          all,
-        )
+      are_levels_of(self, levels.items()[..at] + [slot.mark.score] + levels.items()[at..], all)
     } else {
       are_levels_of(self, levels.items(), all)
     }
@@ -89,8 +88,7 @@ fn Better.own_level<Member: Owned, Score: Ordered + Owned>(
 
 // Returns where a score is among the levels, or would be.
 fn Better.level_for<Score: Ordered + Owned>(self, score: Score, levels: Sequence<Score>) -> Size {
-  require is_comparable(score)
-  claim if is_falling(self, levels.items()) {
+  claim if draws(score, score) and is_falling(self, levels.items()) {
     splits_at(levels.items(), result, level => beats(self, level, score))
   }
 

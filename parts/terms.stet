@@ -134,6 +134,7 @@ spec fn belongs_at<Member, Score: Ordered>(
   mark: Mark<Score>,
 ) -> Bool {
   is_best_first(better, slots)
+    and draws(mark.score, mark.score)
     and splits_at(slots, position, slot => mark_is_above(better, slot.mark, mark))
 }
 

@@ -383,7 +383,7 @@ proof fn adding_keeps_step<Member: Key + Copy + Owned, Score: Ordered + Copy + O
   all_marks: Map<Member, Mark<Score>>,
 ) {
   require belongs_at(board.better, board.slots(), position, slot.mark)
-  require draws(slot.mark.score, slot.mark.score) and slot.mark.arrival == board.next_arrival
+  require slot.mark.arrival == board.next_arrival
   require not board.marks.has(slot.member)
     and identical(all_marks.get(slot.member), some(slot.mark))
   require every other: Member {
