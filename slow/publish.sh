@@ -3,8 +3,7 @@
 # its claims if each is proved for every importer, or excused. Run it from the package's folder.
 set -eu
 
-scratch=$(mktemp -d)
-trap 'rm -rf "$scratch"' EXIT
+. test/scratch.sh
 
 status=0
 stet publish "$scratch/host" standings 1.0.0 > "$scratch/log" 2>&1 || status=$?
@@ -16,16 +15,14 @@ if grep -q -e 'warning: not-assumed' -e 'will have to prove' "$scratch/log"; the
   exit 1
 fi
 
-cd "$scratch"
-stet new app tool empty > /dev/null
-cd app
+enter_new_program
 echo "source acme $scratch/host" >> package.stet
 stet add acme/standings 1.0.0
 sed 's|^package acme/standings .*|& trusted|' package.stet > trusting
 mv trusting package.stet
 
 # The proofs can't be repeated for this type of score, so this only releases if they're assumed.
-cat > src/main.stet << 'END'
+expect_output 1 << 'END'
 import acme/standings { Standings }
 
 fn larger(a: Int, b: Int) -> Int {
@@ -40,6 +37,3 @@ fn main() {
   Console.print("{larger(0, board.size())}")
 }
 END
-
-stet release < /dev/null
-[ "$(out/main)" = 1 ]

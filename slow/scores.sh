@@ -3,22 +3,8 @@
 # repeat the package's proofs for its own type of score. Run it from the package's folder.
 set -eu
 
-package=$PWD
-scratch=$(mktemp -d)
-trap 'rm -rf "$scratch"' EXIT
-cd "$scratch"
-stet new app tool empty > /dev/null
-cd app
-stet add "$package" acme/standings
-
-# Releases the program that's on the standard input, and compares what it prints with the lines given.
-expect_output() {
-  cat > src/main.stet
-  rm -rf proofs/found
-  stet release < /dev/null
-  out/main > "$scratch/printed"
-  printf '%s\n' "$@" | diff -u - "$scratch/printed"
-}
+. test/scratch.sh
+enter_program_with_package
 
 larger='fn larger(a: Int, b: Int) -> Int {
   claim result >= a

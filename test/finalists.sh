@@ -3,15 +3,10 @@
 # memory. This isn't a .stet script, since one of those is told that stet's own peak is its peak.
 set -eu
 
-package=$PWD
-scratch=$(mktemp -d)
-trap 'rm -rf "$scratch"' EXIT
-cd "$scratch"
-stet new app tool empty > /dev/null
-cd app
-stet add "$package" acme/standings
+. test/scratch.sh
+enter_program_with_package
 
-cat > src/main.stet << 'END'
+release << 'END'
 import acme/standings { Standings }
 import unix
 
@@ -36,5 +31,4 @@ fn main() {
 }
 END
 
-stet release < /dev/null
 out/main

@@ -4,9 +4,9 @@
 It makes the calls in workload/ on small standings and charts, and on large ones. The work is counted
 by `stet eval --cost`, so the result doesn't depend on how fast or busy the machine is.
 """
-import json
-import subprocess
 import sys
+
+from cost import measure_cases
 
 SMALL, LARGE = 500, 32_000
 
@@ -29,12 +29,7 @@ WORKLOADS = [
 def measure(file, rules, size):
     """Returns the work and the number of rows for each (call, *rules, shape, percent)."""
     line = f"run(each(Call.all), {rules}, each(Shape.all), {size}, each(0, 50, 100))"
-    command = ["stet", "eval", file, "--cost", "--json", "--for", "2m", line]
-    [result] = json.loads(subprocess.run(command, stdout=subprocess.PIPE).stdout)["lines"]
-    if not (result["cases"] and result["is_complete"]):
-        sys.exit(f"not every case ran: {result['message']}")
-
-    cases = {tuple(case["choices"]): case for case in result["cases"]}
+    cases = measure_cases(file, line)
     measured = {}
     for (call, *setup), case in cases.items():
         if call != "nothing":

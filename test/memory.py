@@ -4,9 +4,9 @@
 It runs each history in workload/ with few calls and with many. Both leave the same number of members
 and entries, so they should leave the same memory.
 """
-import json
-import subprocess
 import sys
+
+from cost import measure_cases
 
 FEW, MANY = 100, 2_000
 
@@ -23,18 +23,9 @@ WORKLOADS = [
 
 def count_failures(file, cases):
     line = f"run({cases}, each({FEW}, {MANY}))"
-    command = ["stet", "eval", file, "--cost", "--json", "--for", "2m", line]
-    [result] = json.loads(subprocess.run(command, stdout=subprocess.PIPE).stdout)["lines"]
-    if not (result["cases"] and result["is_complete"]):
-        sys.exit(f"not every case ran: {result['message']}")
-
     peaks = {}
-    for case in result["cases"]:
-        *setup, calls = case["choices"]
-        history = " ".join(setup)
-        if case["ending"] != "finished":
-            sys.exit(f"{history} didn't finish")
-        peaks.setdefault(history, {})[int(calls)] = case["peak_bytes"]
+    for (*setup, calls), case in measure_cases(file, line).items():
+        peaks.setdefault(" ".join(setup), {})[int(calls)] = case["peak_bytes"]
 
     for history, peak in peaks.items():
         print(f"{history}: {peak[FEW]} bytes after {FEW} calls, and {peak[MANY]} after {MANY}")

@@ -4,20 +4,15 @@
 # here passes, so the last two are written below, where the package's own checks don't see them.
 set -eu
 
-package=$PWD
-scratch=$(mktemp -d)
-trap 'rm -rf "$scratch"' EXIT
-cd "$scratch"
-stet new app tool empty > /dev/null
-cd app
-stet add "$package" acme/standings
+. test/scratch.sh
+enter_program_with_package
 
-# Releases src/main.stet, and compares what it prints with the standard input.
-expect_output() {
-  cat > "$scratch/expected"
-  stet release < /dev/null
-  out/main > "$scratch/printed"
-  diff -u "$scratch/expected" "$scratch/printed"
+# A release that had repeated the package's proofs would have saved the longest of them.
+expect_no_proofs() {
+  if [ -e proofs/found ]; then
+    echo "a program with no claims of its own had to repeat the package's proofs" >&2
+    exit 1
+  fi
 }
 
 # Prints the first of README.md's examples, or the second.
@@ -25,23 +20,20 @@ readme_example() {
   awk -v wanted="$1" '/^```/ { fences++; next } fences == 2 * wanted - 1' "$package/README.md"
 }
 
-readme_example 1 > src/main.stet
-expect_output << 'END'
-1. Ann
-2. Bo
-2. Cy
-Di is now number 2, past Bo and Cy
-END
+readme_example 1 | expect_output '1. Ann' '2. Bo' '2. Cy' 'Di is now number 2, past Bo and Cy'
+expect_no_proofs
 
-readme_example 2 > src/main.stet
-expect_output << 'END'
-Ann goes from 1 to 2
-Bo drops out
-1. Cy sold 4
-2. Ann sold 2
-END
+readme_example 2 | expect_output 'Ann goes from 1 to 2' 'Bo drops out' '1. Cy sold 4' '2. Ann sold 2'
+expect_no_proofs
 
-cat > src/main.stet << 'END'
+expected=$(
+  echo 'chart: true true true shop+home shop shop home shop+home home'
+  for name in Decimal record Duration list 'list of floats' tuple Text; do
+    echo "$name: bca true true 1d2b2c3a 1d2b 1d2b2c 2c 2c3a 2b2c3a"
+  done
+)
+
+expect_output "$expected" << 'END'
 import acme/standings { Standings }
 import acme/standings/chart { Chart }
 
@@ -120,20 +112,9 @@ fn main() {
 }
 END
 
-{
-  echo 'chart: true true true shop+home shop shop home shop+home home'
-  for name in Decimal record Duration list 'list of floats' tuple Text; do
-    echo "$name: bca true true 1d2b2c3a 1d2b 1d2b2c 2c 2c3a 2b2c3a"
-  done
-} | expect_output
+expect_no_proofs
 
-# A release that had repeated the package's proofs would have saved the longest of them.
-if [ -e proofs/found ]; then
-  echo "a program with no claims of its own had to repeat the package's proofs" >&2
-  exit 1
-fi
-
-cat > src/main.stet << 'END'
+expect_output '[2, 1, 10] [3, 1, 10] [3, 12]' << 'END'
 import acme/standings { Standings }
 import acme/standings/chart { Chart }
 
@@ -169,5 +150,3 @@ fn main() {
   Console.print("{medals} {jumps} {pages}")
 }
 END
-
-echo '[2, 1, 10] [3, 1, 10] [3, 12]' | expect_output
