@@ -5,19 +5,30 @@ set -eu
 
 . test/scratch.sh
 
-status=0
-stet publish "$scratch/host" standings 1.0.0 > "$scratch/log" 2>&1 || status=$?
-cat "$scratch/log"
-[ "$status" = 0 ]
+publish() {
+  status=0
+  stet publish "$scratch/host" standings "$@" > "$scratch/log" 2>&1 || status=$?
+  cat "$scratch/log"
+  [ "$status" = 0 ]
 
-if grep -q -e 'warning: not-assumed' -e 'will have to prove' "$scratch/log"; then
-  echo "programs that trust the package would have to repeat its proofs" >&2
-  exit 1
-fi
+  if grep -q -e 'warning: not-assumed' -e 'will have to prove' "$scratch/log"; then
+    echo "programs that trust the package would have to repeat its proofs" >&2
+    exit 1
+  fi
+}
+
+# Publishing writes package.proved beside the source, so this works on a copy, git's files and all.
+cp -R "$package" "$scratch/standings"
+cd "$scratch/standings"
+publish 1.0.0
+
+# What that left behind mustn't block the next version, as it would if git ignored it.
+echo '// This is the next version.' >> standings.stet
+publish 1.0.1
 
 enter_new_program
 echo "source acme $scratch/host" >> package.stet
-stet add acme/standings 1.0.0
+stet add acme/standings 1.0.1
 sed 's|^package acme/standings .*|& trusted|' package.stet > trusting
 mv trusting package.stet
 
