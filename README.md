@@ -1,7 +1,17 @@
 # standings
-A Stet package for a contest, a sales chart or a list of the busiest pages. It keeps members in order of score as their scores change, with tie-aware ranks, neighborhoods around a member, and reports of who was overtaken. `Standings` rank by the scores that you submit, and a `Chart` ranks by totals over a recent period.
+This is a Stet package for a contest, a sales chart or a list of the busiest pages. It keeps members in order of score as their scores change. You can ask for a member's rank, the members around it, or everyone within a band of scores, and an update can tell you who was overtaken.
 
-Add it with `stet add DIR acme/standings`, where DIR is this folder and `acme` is any scope you like.
+It has two types. `Standings` rank members by the scores that you submit. A `Chart` ranks them by their totals over a recent period, such as the last seven days.
+
+## Getting started
+In an empty folder, make a program and add the package to it. Put the path of this package's folder in place of `/path/to/standings`. You can use any scope in place of `acme`, if your imports use the same one.
+
+```sh
+stet new . tool empty
+stet add /path/to/standings acme/standings
+```
+
+Replace src/main.stet with this program. Each player's best score counts, and tied players share a rank.
 
 ```stet
 import acme/standings { Standings }
@@ -13,21 +23,34 @@ fn main() {
   board.submit("Cy", 700)
   board.submit("Di", 500)
 
-  // 1. Ann, 2. Bo and 2. Cy, since a tie isn't cut apart.
+  // This lists three members, since Bo and Cy are tied.
   for row in board.top_with_ties(2) { Console.print("{row.rank}. {row.member}") }
 
-  // Di is now number 2, past Bo and Cy
   report = board.submit_and_report("Di", 800)
   Console.print("Di is now number {report.rank}, past {report.passed.join(" and ")}")
 }
 ```
 
-A program that says `must not panic` can't be released with this package, since that forbids every panic in the package too, and its tree is recursive. One that says `must only panic explicitly` can.
+Then run it.
 
-demo/main.stet is a longer example, which `stet run demo/main.stet` builds and runs.
+```sh
+stet run
+```
 
-## Choosing the rules
-`Standings<Member, Score>.new(keep, ties, better)` makes empty standings. A member is anything that can be a Map's key. A score is of any ordered type, such as a number, a Decimal, a Duration, or a tuple whose later parts break ties. It has to work with `<`, which `big.Nat` doesn't. Both have to own their data, so use Text and not Str.
+It prints this:
+
+```text
+1. Ann
+2. Bo
+2. Cy
+Di is now number 2, past Bo and Cy
+```
+
+When you're ready to ship, `stet release` builds the program as out/main. A few kinds of program can't be released, and [Limits on releasing](#limits-on-releasing) lists them. For a longer example, run `stet run demo/main.stet` in this package's folder.
+
+## Standings
+### Choosing the rules
+`Standings<Member, Score>.new(keep, ties, better)` makes empty standings. Its arguments choose which of a member's scores counts, how ties are ranked, and which way is better.
 
 | Choice | Value | Meaning |
 |-|-|-|
@@ -39,30 +62,33 @@ demo/main.stet is a longer example, which `stet run demo/main.stet` builds and r
 | `better` | `:higher` (default) | As for points. |
 | | `:lower` | As for lap times. |
 
-## Calls
+A member is anything that can be a Map's key. A score is of any ordered type, such as a number, a Decimal, a Duration, or a tuple whose later parts break ties. It has to work with `<`, which `big.Nat` doesn't. Both have to own their data, so use Text and not Str.
+
+### Calls
 | Call | What it does |
 |-|-|
 | `submit(member, score)` | Submits a score, adding the member if it's new. Returns whether anything changed. |
-| `submit_and_report(member, score)` | The same, and returns a `Report` with `counted`, `old_rank`, `rank`, `passed` and `fell_behind`. |
+| `submit_and_report(member, score)` | Does the same, and returns a `Report` with `counted`, `old_rank`, `rank`, `passed` and `fell_behind`. |
 | `remove(member)` | Removes a member, and returns its score. |
 | `rename(member, new_name)` | Gives a member a new name. It keeps its score, its rank and its place among equal scores. Returns whether it was renamed. |
-| `rank(member)`, `score(member)` | Its rank, from 1, and the score that counts. |
-| `has(member)`, `size()` | Whether it's a member, and how many there are. |
-| `around(member, above, below)` | The member, with up to that many rows on each side. |
-| `between(low, high)` | Everyone with `low <= score <= high`, whichever way is better. |
-| `top(count)` | The first `count` members. This may cut a tie. |
-| `top_with_ties(count)` | Those, and everyone else with the last one's score. |
-| `page(offset, count)`, `all()` | A stretch of the listing, or all of it. |
+| `rank(member)`, `score(member)` | Return its rank, where the best is 1, and the score that counts. |
+| `has(member)`, `size()` | Return whether it's a member, and how many members there are. |
+| `around(member, above, below)` | Lists the member, with up to that many rows on each side. |
+| `between(low, high)` | Lists everyone with `low <= score <= high`, whichever way is better. It's empty if `low` is above `high`. |
+| `top(count)` | Lists the first `count` members. This may cut a tie. |
+| `top_with_ties(count)` | Lists those, and everyone else with the last one's score, even under first-come ranking. It counts members, and not ranks. |
+| `page(offset, count)`, `all()` | List a stretch of the standings, or all of them. |
 
-- The listings return `Standing { rank, member, score }` rows, best first. Equal scores are in the order they were reached. To save standings, keep `all()`, and submit those rows in order to new standings with the same rules.
-- A count or an offset can be any Int from 0 up, so `top(Int.max_value())` lists everyone. A negative one is a mistake in the caller, and panics.
+- A listing is a List of `Standing { rank, member, score }` rows, best first. Equal scores are in the order they were reached.
+- In a report, `passed` has those the member now outranks and didn't before, and `fell_behind` has those who now outrank it and didn't before. So under shared ranks, moving into a tie neither passes nor falls behind anyone in it. A newcomer passes everyone below it, and falls behind nobody.
 - `remove`, `rank`, `score` and `around` return none for someone who isn't a member.
-- After a rename, whoever uses the old name next is a newcomer. Renaming someone who isn't a member, or a member to its own name, returns false. Giving a member another member's name fails with `NameTaken`. None of those three changes anything.
 - A score or a bound that isn't equal to itself, such as NaN, fails with `Incomparable`.
-- `passed` has those the member now outranks and didn't before, and `fell_behind` those who now outrank it and didn't before. So under shared ranks, drawing level passes nobody. A newcomer passes everyone below it, and falls behind nobody.
+- A count or an offset can be any Int from 0 up, so `top(Int.max_value())` lists everyone. A negative one is a mistake in the caller, and panics.
+- After a rename, whoever uses the old name next is a newcomer. Renaming someone who isn't a member returns false, whatever the new name is, and so does renaming a member to its own name. Giving a member another member's name fails with `NameTaken`. None of those three changes anything.
+- To save standings, keep `all()`. To rebuild them, submit those rows in order to new standings with the same rules.
 
-## Totals over a recent period
-A chart adds up each member's amounts, and takes them off again as they age. This one ranks by the last seven days' sales.
+## Charts
+A chart adds up each member's amounts, and takes them off again as they age. This program ranks by the last seven days' sales, and you can run it in place of the first one.
 
 ```stet
 import acme/standings/chart { Chart }
@@ -74,7 +100,7 @@ fn main() {
   sales.record("Cy", amount: 4, time: 3)
   sales.record("Ann", amount: 2, time: 3)
 
-  // By day 9, the first two days no longer count. Ann goes from 1 to 2, and Bo drops out.
+  // By day 9, the first two days no longer count.
   for shift in sales.move_to(9) {
     if shift.after is some(place) {
       Console.print("{shift.member} goes from {shift.before.rank} to {place.rank}")
@@ -83,77 +109,100 @@ fn main() {
     }
   }
 
-  // 1. Cy sold 4, and 2. Ann sold 2
   for row in sales.top(10) { Console.print("{row.rank}. {row.member} sold {row.score}") }
 }
 ```
 
-`Chart<Member>.new(period, now, ties, better)` makes an empty chart. The period is 1 or more ticks, or `none` for all-time totals. A smaller one is a mistake in the caller, and panics. `ties` and `better` are as above. Times and amounts are any Ints, in your own units. A chart reads no clock, so move its now before you record at a later time.
+It prints this:
+
+```text
+Ann goes from 1 to 2
+Bo drops out
+1. Cy sold 4
+2. Ann sold 2
+```
+
+`Chart<Member>.new(period, now, ties, better)` makes an empty chart. Times and amounts are any Ints, in your own units, and a unit of time is called a tick. The period is 1 or more ticks, or `none` for all-time totals. A smaller one is a mistake in the caller, and panics. `ties` and `better` are the same as for standings. A chart reads no clock, so move its now before you record at a later time.
 
 | Call | What it does |
 |-|-|
 | `record(member, amount, time)` | Records an amount, which counts while `now - period < time <= now`. A refund is negative. Returns false, and changes nothing, if it's already too old. |
-| `record_and_report(member, amount, time)` | The same, and returns the `Report` for submitting the new total as a latest score, or none if it's too old. Its `counted` is false if the total is unchanged. |
+| `record_and_report(member, amount, time)` | Does the same, and returns the `Report` for submitting the new total as a latest score, or none if it's too old. Its `counted` is false if the total is unchanged. |
 | `move_to(now)` | Moves now forward. Returns a `Shift { member, before, after }` for each member that lost an entry, in the order listed before the move. Each end is a `Place { rank, total }`, and `after` is none if the member dropped out. |
 | `remove(member)` | Forgets a member's entries, and returns its total. |
-| `rename(member, new_name)` | As for standings. The member also keeps its entries, which leave when they would have. |
-| `entries()` | Each `Entry { member, amount, time }`, by member in the listing's order, and oldest first. |
-| `rank`, `score`, `has`, `size`, `around`, `between`, `top`, `top_with_ties`, `page`, `all` | As for standings, with the total as the score. |
+| `rename(member, new_name)` | Works as it does for standings. The member also keeps its entries, which leave when they would have. |
+| `entries()` | Lists each `Entry { member, amount, time }`, by member in the listing's order, and oldest first. |
+| `rank`, `score`, `has`, `size`, `around`, `between`, `top`, `top_with_ties`, `page`, `all` | Work as they do for standings, with the total as the score. |
 
-- A member's amounts for one time add up to one entry. It's listed while it has an entry that counts, even a zero.
+- A member's amounts for one time add up to one entry. The member is listed while it has an entry that counts, even a zero.
 - Entries leave in order of time, and those of one time leave together. A member whose total this changes gets to its new total after those who keep that total, and members that get there together stay in their order. So one jump leaves the same chart as smaller steps.
-- A `Refusal` changes nothing. It's `:after_now` for a recording's time, `:backward` for a move, or `:too_large` if the member's entries, signs ignored, would add up to over 2^63 − 1.
-- To save a chart, keep its `period`, `now`, `ties`, `better` and `entries()`. Record those entries in order into a new chart that's made with the rest.
+- A call that's refused fails with a `Refusal`, and changes nothing. That's `:after_now` for a recording later than now, `:backward` for a move to an earlier time, or `:too_large` if the member's entries, signs ignored, would add up to over 2^63 − 1.
+- To save a chart, keep its `period`, `now`, `ties`, `better` and `entries()`. To restore it, make a new chart from the first four, and record the entries in order.
 
-## Speed
-A call takes logarithmic time, plus time for each row or member that it returns. That's on average for adding, renaming or removing a member, since a hash table has to grow or shrink now and then. Memory follows the members that there are now, with no call from you. With a million Int members and scores, we measured about 2 µs for a rank or a rename, 4 to 7 µs for an update, and a peak of 200 MB for their part of the benchmark, test/million.stet. A report can name nearly everyone, so load large standings with `submit`.
+## Speed and memory
+A call on standings takes logarithmic time, plus time for each row or member that it returns. A report can name nearly everyone, so load large standings with `submit`. A call on a chart takes logarithmic time, and at most that again for each entry or member that it drops or returns, however many ticks pass. A rename takes no longer for a member with many entries.
 
-A call on a chart takes logarithmic time, and at most that again for each entry or member that it drops or returns, however many ticks pass. A rename takes no longer for a member with many entries. A chart's memory follows the entries that count. To keep it so, its hash tables shrink now and then too, so the time to drop a member is also an average. With a million members of one entry each, we measured about 3 µs for a recording or a rename, 8 s for a move that drops them all, and a peak of 420 MB.
+Memory follows the members that there are now, and in a chart the entries that count, with no call from you. A hash table has to grow or shrink now and then, so the time to add, rename, remove or drop a member is an average.
+
+We measured these with a million Int members, in test/million.stet:
+- In standings, a rank or a rename took about 2 µs, and an update 4 to 7 µs. Memory peaked at 200 MB.
+- In a chart with one entry for each member, a recording or a rename took about 3 µs, and a move that dropped everyone took 8 s. Memory peaked at 420 MB.
+
+## Limits on releasing
+If your program has claims of its own, its release may repeat the package's proofs for your types. That works for nearly every score that we tried, including `[F64; 3]`, `[F32; 3]`, `[[F64; 2]; 2]`, `List<[F64; 2]>` and `List<List<F64>>`. We know of three things that can stop a release.
+
+1. **A program that says `must not panic` can't be released.** That line forbids every panic in the package too, and the package's tree is recursive. Say `must only panic explicitly` instead.
+
+2. **A score with a fixed-size array inside another can stop a release,** even with a record between the two arrays. `[[F64; 2]; 2]` itself works, but `[[F64; 2]; 3]`, `[[F64; 3]; 3]`, `[[[F64; 2]; 2]; 2]`, `List<[[F64; 2]; 2]>` and `[[[Int; 3]; 3]; 3]` don't. Use a flat array instead, such as `[F64; 9]`, or a list for the outer array, such as `List<[F64; 3]>`. Either ranks in the same order. This limit affects:
+   - a program with any claim, even one that has nothing to do with standings
+   - a program that says `must only panic explicitly`, and has an index or another guard that rests on the package's claims, such as that `top(3)` has at most three rows.
+
+3. **A program whose claims or guards rest on the package's claims can't mark the package `trusted`.** If it does, and it submits or removes, Stet refuses its release with any type of score, and says that this may be a gap in Stet. Leave `trusted` out of package.stet, and it releases. A program whose claims are about something else can trust a published version, and then doesn't repeat the proofs.
 
 ## What's proved
-Of standings:
-- Each member is listed exactly once, best first. Equal scores are in the order they were reached.
-- A score counts exactly when the chosen rule says so. One that counts puts the member right below everyone else whose score is at least as good. Submitting or removing changes nobody else's score, and leaves the others in the same order, even when a removal gives memory back. A score that's refused or doesn't count changes nothing.
-- With gaps, a rank is one more than the number of members with better scores. Without gaps, it's one more than the number of different better scores. Under first-come, it's the member's place in the listing. One member has a better rank than another exactly when its score is better, or under first-come when it got to the same score first.
-- A report names exactly the members that were passed or fallen behind, each once and in the listing's order.
-- A top list with ties never cuts a tied group apart, and only a tie makes it longer than was asked for.
-- A band has everyone within it and nobody else. A neighborhood, a page and a top list are the right stretch of the listing. Every row has its true rank.
-- Submitting the rows of `all()` to new standings with the same rules gives the same `all()`, ranks included. The two still list the same rows after any further updates, removals and renames that both are given.
-- A renamed member has the score, the rank and the place in the listing that it had just before, and so has everyone else. The old name is then no member. A rename fails or returns false exactly when the rules above say so, and then nothing changes.
-- From then on, the new name has the score, the rank and the place that the old one would have had, whatever updates, removals and renames follow. This assumes that later calls use the new name where they would have used the old one, and the other way round. Each then counts or is refused just as it would have, and the listing differs only in those names.
-- The trees beneath the standings stay balanced, and a balanced tree of n items is at most 2.41 log2(n + 1) deep. That a call only walks down them a few times is tested, and not proved.
-- No index, lookup or sum goes wrong, however large a count you pass. A call can still panic on a negative count, on more than 2^56 members or 2^63 updates, or if the stack runs out.
+These promises matter most. They're proved for every history of calls, and not only for the ones that a test tries.
 
-Of a chart:
-- After any calls, a member's total is exactly the sum of its accepted amounts within the period, since it was last removed, under whatever names it has had. It has a total exactly when there's such an amount.
-- Moving now in one jump leaves the same listing and entries, order of ties included, as moving it there in any smaller steps. That order is the one that you get by applying the rule above a tick at a time.
-- `entries()` has every entry once, in the order given above. Recording them into a new chart is never refused, and gives the same listing and entries. The two then accept and refuse the same calls, and still have the same listing and entries after any that both are given.
+- **The listing is right.** Standings list each member once, best first, and equal scores are in the order they were reached.
+- **Ranks are right.** In standings, every rank follows the rule that you chose for ties. With gaps, for example, it's one more than the number of members with better scores.
+- **Reports are exact.** An update to standings reports just the members that were passed or fallen behind, each once and in the listing's order.
+- **Ties stay together.** In standings, a top list with ties never cuts a tied group apart, and only a tie makes it longer than you asked for.
+- **A chart's totals are exact.** A member's total is the sum of its accepted amounts within the period, since it was last removed, under whatever names it has had. It has a total exactly when there's such an amount.
+- **A refusal changes nothing.** A score, a recording, a move or a rename is refused exactly when this page says so, and then everything is as it was.
+
+The proofs are for particular types, which proved.stet lists. For standings, they're Text members with Int, F64, `[F64; 3]` or `List<List<[F32; 2]>>` scores, and Int members with Text, `(Int, Int)`, `[Int; 3]` or `List<F64>` scores. For a chart, they're Text and Int members. Other types run the same code, but aren't proved here.
+
+The rest of this section has the smaller promises.
+
+### Updates and queries in standings
+- A score counts exactly when the chosen rule says so. One that counts puts the member right below everyone else whose score is at least as good, and one that doesn't changes nothing.
+- Submitting or removing changes nobody else's score, and leaves the others in the same order.
+- One member has a better rank than another exactly when its score is better, or under first-come ranking when it got to the same score first.
+- A band has everyone within it and nobody else. A neighborhood, a page and a top list are the right stretch of the listing.
+
+### Recordings and moves in a chart
+- A recording is too old exactly when this page says so, and then nothing changes. One that's accepted lists the member as submitting its new total would.
+- Recording or removing changes nobody else's entries.
+- Moving now in one jump leaves the same listing and entries as moving it there in any smaller steps. Ties end up in the order that the rule under [Charts](#charts) gives, when it's applied a tick at a time.
 - A move reports exactly the members that lost an entry, each once and in the order listed before. It gives their totals before and after, and the ranks that `rank` returns then. That a chart's `rank` is right is only tested.
-- A call is refused, or a recording is too old, exactly when the rules above say so, and then nothing changes. Any other recording lists the member as submitting its new total would. Recording or removing changes nobody else's entries.
-- What's said of a rename above holds in a chart too, whatever recordings and moves follow. The new name also has just the entries that the old one would have had.
-- No sum of amounts or difference of times overflows.
 
-Standings are proved for Text members with Int, F64, `[F64; 3]` or `List<List<[F32; 2]>>` scores, and for Int members with Text, `(Int, Int)`, `[Int; 3]` or `List<F64>` scores (proved.stet). A chart is proved for Text and Int members. The bound on depth is proved for a tree of Ints, and a tree's shape doesn't depend on its items. Other types run the same code, but aren't proved here.
+### Renaming, in standings and in a chart
+- A rename keeps everyone's score, rank, place in the listing and entries, and the old name is then no member. It returns false exactly when this page says so, and then nothing changes.
+- Whatever changes follow, the new name has the score, the rank, the place and the entries that the old one would have had. Each change is accepted or refused just as it would have been. This assumes that later calls use the new name in place of the old one, and the other way round.
 
-## Releasing your program
-Your release may repeat the package's proofs for your own types. That works for nearly every score that we tried, including `[F64; 3]`, `[F32; 3]`, `[[F64; 2]; 2]`, `List<[F64; 2]>` and `List<List<F64>>`.
+### Saving
+- Standings that are rebuilt from `all()` list the same rows as the old ones, ranks included. They still do after both are given any further changes.
+- A chart's `entries()` has every entry once, in the order given above. Restoring a chart from them is never refused, and gives the same listing and entries. The two charts then accept and refuse the same calls, and keep the same listing and entries.
 
-**It can fail for a score with a fixed-size array inside another,** other than `[[F64; 2]; 2]` itself, and even with a record between the two. It does for `[[F64; 2]; 3]`, `[[F64; 3]; 3]`, `[[[F64; 2]; 2]; 2]`, `List<[[F64; 2]; 2]>` and `[[[Int; 3]; 3]; 3]`. That stops three kinds of program:
-- one with a claim about a function that uses standings
-- one with any other claim, even if it has nothing to do with them
-- one that says `must only panic explicitly`, and has an index or another guard that rests on the package's claims, such as that `top(3)` has at most three rows.
-
-The way round it is a flat array, such as `[F64; 9]`, or a list for the outer array, such as `List<[F64; 3]>`. Either ranks in the same order.
-
-A published version's claims are proved for every importer, so a program that marks it `trusted` in package.stet doesn't repeat them for a claim about something else. **But don't trust it if a claim or a guard of yours rests on the package's claims.** Once such a program submits or removes, Stet refuses its release, with any type of score, and says that this may be a gap in Stet. It releases without `trusted`.
+### Crashes and balance
+- No index, lookup or sum goes wrong, however large a count, an amount or a time you pass. A call can still panic on a negative count, on a period below 1, on more than 2^56 members or 2^63 updates, or if the stack runs out.
+- The trees beneath the package stay balanced, and a balanced tree of n items is at most 2.41 log2(n + 1) deep. That bound is proved for a tree of Ints, and a tree's shape doesn't depend on its items.
 
 ## What's only tested
-- That each call's work grows as Speed says. test/growth.py counts it on 500 and on 32,000 members or entries, with and without a huge tie, and test/million.stet has loose limits on the real time.
-- That standings' memory follows their members, and a chart's its entries (test/memory.py and test/finalists.sh).
-- That rebuilt standings and restored charts also give the old ones' reports, and their answers to the other queries.
-- That after a rename, the reports and the other queries are also what they would have been, but for the name.
-- A chart's queries other than `score` and `entries`, and the report of a recording. The chart gets those from proved standings of its totals, but handing them on is only tested.
-- That a published version gives no warning about its claims (slow/publish.sh).
-- That a program which adds the package releases and runs, with the examples above, with Decimal, record, Duration, list, tuple and Text scores, with a chart of records, and when it has a claim that relies on the package (test/users.sh). slow/scores.sh does the same for scores with floats in arrays and nested lists.
+- **A chart's queries** other than `score` and `entries` are only tested, and so is the report of a recording. The chart gets those from proved standings of its totals, but handing them on isn't proved.
+- **After a rebuild, a restore or a rename,** it's only tested that the reports and the queries not named above are what they would have been.
+- **Speed** is only tested. test/growth.py counts each call's work on 500 and on 32,000 members or entries, with and without a huge tie. test/million.stet has loose limits on the real time.
+- **Memory** is only tested, by test/memory.py and test/finalists.sh.
+- **Releasing** is only tested. test/users.sh follows the commands and examples on this page. It also releases programs with Decimal, record, Duration, list, tuple and Text scores, with a chart of records, and with claims that rely on the package. slow/scores.sh does so for scores with floats in arrays and nested lists.
+- **Publishing** is only tested. slow/publish.sh checks that it gives no warning about the claims, and that one version doesn't block the next.
 
-Every call on standings is also compared with a slow model on generated histories (tests/model.tests), and so are a chart's changes, reports, ranks, listing and entries (tests/chart_model.tests).
+Every call on standings is also compared with a slow model on generated histories, in tests/model.tests. tests/chart_model.tests does the same for a chart's changes, reports, ranks, listing and entries.

@@ -5,7 +5,6 @@
 set -eu
 
 . test/scratch.sh
-enter_program_with_package
 
 # A release that had repeated the package's proofs would have saved the longest of them.
 expect_no_proofs() {
@@ -15,16 +14,26 @@ expect_no_proofs() {
   fi
 }
 
-# Prints the first of README.md's examples, or the second.
-readme_example() {
-  awk -v wanted="$1" '/^```/ { fences++; next } fences == 2 * wanted - 1' "$package/README.md"
+# Prints one of README.md's fenced blocks, given its language and its number among those.
+readme_block() {
+  awk -v opening="\`\`\`$1" -v wanted="$2" '
+    /^```/ { is_inside = $0 == opening && ++seen == wanted; next }
+    is_inside
+  ' "$package/README.md"
 }
 
-readme_example 1 | expect_output '1. Ann' '2. Bo' '2. Cy' 'Di is now number 2, past Bo and Cy'
-expect_no_proofs
+mkdir "$scratch/app"
+cd "$scratch/app"
+readme_block sh 1 | sed 's|/path/to/standings|"$1"|' | sh -es "$package"
 
-readme_example 2 | expect_output 'Ann goes from 1 to 2' 'Bo drops out' '1. Cy sold 4' '2. Ann sold 2'
-expect_no_proofs
+# Each example has to print what README.md says, both when it's released and when it's run.
+for example in 1 2; do
+  expected=$(readme_block text "$example")
+  readme_block stet "$example" | expect_output "$expected"
+  expect_no_proofs
+  sh -ec "$(readme_block sh 2)" > "$scratch/ran"
+  printf '%s\n' "$expected" | diff -u - "$scratch/ran"
+done
 
 expected=$(
   echo 'chart: true true true shop+home shop shop home shop+home home'
