@@ -233,6 +233,7 @@ pub fn Chart.move_to(edit self, now: Int) -> ignorable List<Shift<Member>> fails
   // Each time around, the chart is as it would be if its cutoff had got to `reached` tick by tick.
   proof nothing_ages_early(self, start, start)
   while @store.oldest_time() is some(time) and time <= cutoff {
+    // Now itself only moves once every entry that has aged is gone.
     invariant @now == old @now and start <= reached <= cutoff
     invariant @is_aged(old self, start, reached)
     decreases cutoff - reached

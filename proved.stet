@@ -2,7 +2,7 @@
 // function is proved for the types that it's called with, so this calls each one with several.
 import ./chart {
   Chart, Period, Refusal, aging_adds_up, all_entries_restore_it, next_entry_restores_more,
-  like_charts_list_alike, nothing_ages_early, swapped_charts_age_alike, swapped_charts_answer_alike,
+  like_charts_list_alike, swapped_charts_age_alike, swapped_charts_answer_alike,
   swapped_charts_lose_alike, swapped_charts_record_alike, swapped_charts_rename_alike,
 }
 import ./ledger {
@@ -119,7 +119,10 @@ fn rebuilt<Member: Key + Copy + Owned, Score: Ordered + Copy + Owned>(
 
   var twin = Standings<Member, Score>.new(board.keep, board.ties, board.better)
   for done, row in board.all() {
+    // The twin is made with the board's rules, and keeps them.
     invariant twin.keep == board.keep and twin.ties == board.ties and twin.better == board.better
+
+    // It lists just the rows that have been submitted so far.
     invariant identical(twin.listing(), board.listing()[..done])
 
     proof next_row_goes_last(board, twin, done, row.member, row.score)
@@ -261,10 +264,7 @@ fn apply_to_both_charts<Member: Key + Copy + Owned>(
         :record(member, amount, time) | :report(member, amount, time) =>
           swapped_charts_record_alike(old chart, old twin, chart, twin, a, b, member, amount, time)
         :move(_) => swapped_charts_age_alike(old chart, old twin, chart, twin, a, b)
-        :remove(member) => {
-          swapped_charts_lose_alike(old chart, old twin, a, b, member)
-          prove chart.is_like_swapped(twin, a, b)
-        }
+        :remove(member) => swapped_charts_lose_alike(old chart, old twin, a, b, member)
         :rename(member, new_name) =>
           swapped_charts_rename_alike(old chart, old twin, chart, twin, a, b, member, new_name)
       }
@@ -375,7 +375,6 @@ fn steps_match_a_jump<Member: Key + Copy + Owned>(
 
   var jumper = copy chart
   spec start = chart.cutoff()
-  proof nothing_ages_early(chart, start, start)
   for stop in stops {
     // The steps so far have done what one move would.
     invariant chart.now >= jumper.now and chart.is_aged(jumper, start, chart.cutoff())

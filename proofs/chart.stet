@@ -56,7 +56,7 @@ proof fn order_resumes(
   }
 }
 
-internal proof fn nothing_ages_early<Member: Key + Copy + Owned>(
+proof fn nothing_ages_early<Member: Key + Copy + Owned>(
   chart: Chart<Member>,
   start: Int,
   end: Int,

@@ -49,8 +49,8 @@ proof fn beating_is_one_way<Score: Ordered>(better: Better, a: Score, b: Score) 
 
   // The types in proved.stet do without these, but a user's may not.
   less_is_one_way(a, b)
-  less_is_one_way(b, a)
-  less_or_equal_or_greater(a, b)
+  less_is_one_way(b, a)           // This is for when higher is better.
+  less_or_equal_or_greater(a, b)  // This is for the second claim.
 }
 
 proof fn drawn_scores_beat_alike<Score: Ordered>(better: Better, a: Score, b: Score, c: Score) {
@@ -268,7 +268,6 @@ proof fn levels_after_removal<Member, Score: Ordered>(
   }
 
   slots = with_slot(rest, position, slot)
-  prove identical(slots[position], slot) and identical(slots.without(position), rest)
   if not rest.any(other => draws(other.mark.score, score)) {
     prove every at, level in levels {
       if draws(level, score) { are_levels_of(better, levels.without(at), rest) }
@@ -328,23 +327,6 @@ proof fn row_goes_with_slot<Member: Key + Copy + Owned, Score: Ordered + Copy + 
   )
 }
 
-proof fn slot_comes_with_mark<Member: Key, Score>(
-  slots: [Slot<Member, Score>],
-  marks: Map<Member, Mark<Score>>,
-  position: Int,
-  slot: Slot<Member, Score>,
-  all_marks: Map<Member, Mark<Score>>,
-) {
-  require 0 <= position <= slots.size and lists_exactly(slots, marks)
-  require not marks.has(slot.member) and identical(all_marks.get(slot.member), some(slot.mark))
-  require every other: Member {
-    other == slot.member or identical(all_marks.get(other), marks.get(other))
-  }
-
-  spec all = slots[..position] + [slot] + slots[position..]
-  claim lists_exactly(all, all_marks)
-}
-
 // This and the next two have the steps of `take_out`, `add` and `rename`. Each is given the
 // standings as they were before the call.
 proof fn taking_out_keeps_step<Member: Key + Copy + Owned, Score: Ordered + Copy + Owned>(
@@ -396,8 +378,6 @@ proof fn adding_keeps_step<Member: Key + Copy + Owned, Score: Ordered + Copy + O
     position,
     ((_, held)) => not beats(board.better, slot.mark.score, held),
   )
-
-  slot_comes_with_mark(board.slots(), board.marks, position, slot, all_marks)
 }
 
 proof fn renaming_keeps_step<Member: Key + Copy + Owned, Score: Ordered + Copy + Owned>(
