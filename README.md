@@ -157,7 +157,7 @@ If your program has claims of its own, its release may repeat the package's proo
    - a program with any claim, even one that has nothing to do with standings
    - a program that says `must only panic explicitly`, and has an index or another guard that rests on the package's claims, such as that `top(3)` has at most three rows.
 
-3. **A program whose claims or guards rest on the package's claims can't mark the package `trusted`.** If it does, and it submits or removes, Stet refuses its release with any type of score, and says that this may be a gap in Stet. Leave `trusted` out of package.stet, and it releases. A program whose claims are about something else can trust a published version, and then doesn't repeat the proofs.
+3. **A program whose claims or guards rest on the package's claims can't mark the package `trusted`.** If it does, and it submits, records, removes or moves a chart's now, Stet refuses its release with any type of score. The message may call this a gap in Stet. Leave `trusted` out of package.stet, and it releases. A program whose claims are about something else can trust a published version, and then doesn't repeat the proofs.
 
 ## What's proved
 These promises matter most. They're proved for every history of calls, and not only for the ones that a test tries.

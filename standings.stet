@@ -342,13 +342,25 @@ pub fn Standings.rename(edit self, member: Member, new_name: Member) -> ignorabl
   if not @has(member) or new_name == member { return false }
   if @has(new_name) { fail NameTaken {} }
 
+  // The proof steps have to stay among the work. A program that trusts a published version proves
+  // again that a rename keeps the type's claims, and with the steps in lemmas, it can't be
+  // released. slow/publish.sh checks this.
   mark = @marks.swap_remove(member) else never
   position = @better.position_for(mark, @order)
-  proof taking_out_keeps_step(old self, member, position, @marks)
+  prove position < @order.size and identical(@order.items()[position], Slot { member, mark })
+  proof slot_goes_with_mark(@better, @order.items(), old @marks, position, @marks)
   _ = @order.remove(position)
+  spec others = @order.items()
+  spec their_marks = @marks
   @order.insert(position, Slot { member: new_name, mark })
   @marks[new_name] = mark
-  proof renaming_keeps_step(old self, member, new_name, position, @order.items(), @marks)
+  proof slot_comes_with_mark(others, their_marks, position, @order.items()[position], @marks)
+  prove lists_exactly(@order.items(), @marks)
+  prove every i, slot in (old self).slots() {
+    @order.items()[i].member == swapped(slot.member, member, new_name)
+      and identical(@order.items()[i].mark, slot.mark)
+  }
+
   proof swapped_standings_answer_alike(old self, self, member, new_name)
   true
 }

@@ -259,6 +259,28 @@ internal proof fn next_entry_restores_more<Member: Key + Copy + Owned>(
       or other == next.member
       or chart.totals.is_above(other, next.member)
   }
+
+  // The others keep their totals and their order. The types in proved.stet do without this step and
+  // the next, but publishing has to prove the claim for any type of member.
+  prove every member: Member {
+    every other: Member {
+      if member != next.member and other != next.member {
+        twin.score(member) == before.score(member)
+          and twin.totals.is_above(member, other) == before.totals.is_above(member, other)
+      }
+    }
+  }
+
+  // In both charts, the entry's member is below anyone that it's now tied with.
+  prove every other: Member {
+    if other != next.member and twin.score(other) == twin.score(next.member) {
+      before.score(other) is not none
+        and chart.totals.is_above(other, next.member)
+        and not chart.totals.is_above(next.member, other)
+        and twin.totals.is_above(other, next.member)
+        and not twin.totals.is_above(next.member, other)
+    }
+  }
 }
 
 internal proof fn all_entries_restore_it<Member: Key + Copy + Owned>(

@@ -327,8 +327,25 @@ proof fn row_goes_with_slot<Member: Key + Copy + Owned, Score: Ordered + Copy + 
   )
 }
 
-// This and the next two have the steps of `take_out`, `add` and `rename`. Each is given the
-// standings as they were before the call.
+proof fn slot_comes_with_mark<Member: Key, Score>(
+  slots: [Slot<Member, Score>],
+  marks: Map<Member, Mark<Score>>,
+  position: Int,
+  slot: Slot<Member, Score>,
+  all_marks: Map<Member, Mark<Score>>,
+) {
+  require 0 <= position <= slots.size and lists_exactly(slots, marks)
+  require not marks.has(slot.member) and identical(all_marks.get(slot.member), some(slot.mark))
+  require every other: Member {
+    other == slot.member or identical(all_marks.get(other), marks.get(other))
+  }
+
+  spec all = slots[..position] + [slot] + slots[position..]
+  claim lists_exactly(all, all_marks)
+}
+
+// This and the next have the steps of `take_out` and `add`. Each is given the standings as they
+// were before the call.
 proof fn taking_out_keeps_step<Member: Key + Copy + Owned, Score: Ordered + Copy + Owned>(
   board: Standings<Member, Score>,
   member: Member,
@@ -378,37 +395,6 @@ proof fn adding_keeps_step<Member: Key + Copy + Owned, Score: Ordered + Copy + O
     position,
     ((_, held)) => not beats(board.better, slot.mark.score, held),
   )
-}
-
-proof fn renaming_keeps_step<Member: Key + Copy + Owned, Score: Ordered + Copy + Owned>(
-  board: Standings<Member, Score>,
-  member: Member,
-  new_name: Member,
-  position: Int,
-  slots: [Slot<Member, Score>],
-  marks: Map<Member, Mark<Score>>,
-) {
-  require 0 <= position < board.size() and board.slots()[position].member == member
-  require not board.marks.has(new_name)
-  require identical(slots, with_slot(board.slots().without(position), position, Slot {
-    member: new_name,
-    mark: board.slots()[position].mark,
-  }))
-
-  require every name: Member {
-    identical(marks.get(name), board.marks.get(swapped(name, member, new_name)))
-  }
-
-  claim lists_exactly(slots, marks)
-  claim every i, slot in board.slots() {
-    slots[i].member == swapped(slot.member, member, new_name)
-      and identical(slots[i].mark, slot.mark)
-  }
-
-  prove every i, slot in board.slots() {
-    slots[i].member == swapped(slot.member, member, new_name)
-      and identical(slots[i].mark, slot.mark)
-  }
 }
 
 proof fn first_rank_is_one<Member: Key + Copy + Owned, Score: Ordered + Copy + Owned>(

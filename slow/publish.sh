@@ -48,3 +48,19 @@ fn main() {
   Console.print("{larger(0, board.size())}")
 }
 END
+
+# A claim may rest on a trusted version's, if the program only renames and asks.
+expect_output 0 << 'END'
+import acme/standings { Standings }
+import acme/standings/chart { Chart }
+
+fn podium() -> Int {
+  claim if succeeds { result <= 3 }
+
+  var board = Standings<Int, Int>.new(:best), sales = Chart<Int>.new(period: 3, now: 0)
+  board.rename(1, 2)
+  min(board.top(3).size, sales.size())
+}
+
+fn main() { Console.print("{podium()}") }
+END
